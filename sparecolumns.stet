@@ -1,10 +1,142 @@
-// Assigns a tenant's custom fields to a table's spare columns.
+// Assigns a tenant's custom fields to a table's spare columns, and puts the rest in an overflow
+// map.
+//
+// A Layout is a plain value, one for each tenant. It never touches a database.
 
 pub module
 
+import ./placement
+import ./problem
 import ./values
 
+pub type Column = placement.Column
+pub type Definition = placement.Definition
+pub type Kind = values.Kind
 pub type Length = values.Length
 pub type Number = values.Number
-pub type Kind = values.Kind
+pub type OverflowKey = placement.OverflowKey
+pub type Place = placement.Place
+pub type Problem = problem.Problem
 pub type Value = values.Value
+
+// A live field, and the place that it's read from.
+pub data Field { definition: Definition, place: Place }
+
+// Why a place isn't free.
+type Holder = field(Text)
+
+pub type Layout {
+  pub readonly tenant: Text,
+  // Goes up by one with each change.
+  pub readonly version: Int,
+  pub readonly columns: Map<Text, Column>,
+  pub readonly fields: Map<Text, Field>,
+  holders: Map<Place, Holder>,
+}
+  claim every name, column in @columns { column.name == name }
+
+  // A place has only one holder, so no two fields share one.
+  claim every name, field in @fields { @holders.get(field.place) == :field(name) }
+
+  claim every _, field in @fields { can_keep(@columns, field.place, field.definition) }
+
+  // So the next version's number is a key that has never been used.
+  claim every place, _ in @holders {
+    if place is :overflow(key) { key.number <= @version }
+  }
+
+fn can_keep(columns: Map<Text, Column>, place: Place, definition: Definition) -> Bool {
+  match place {
+    :column(name) => columns.get(name) is some(column) and column.can_hold(definition)
+    :overflow(_) => not definition.is_searchable
+  }
+}
+
+// Starts a layout with no fields. The tenant's rows must have nothing in these columns yet.
+pub fn Layout.new(tenant: Str, columns: [Column]) -> Layout fails Problem {
+  claim if succeeds { result.tenant == tenant and result.fields.is_empty() }
+
+  var layout = Layout { tenant, version: 0, columns: Map(), fields: Map(), holders: Map() }
+  for column in columns { layout.add_column(column) }
+  layout
+}
+
+// Offers one more column, after the table has grown. The tenant's rows must have nothing in it.
+pub fn Layout.add_column(edit self, column: Column) fails Problem {
+  claim if fails { identical(self, old self) }
+  claim identical(self, Layout { ..old self, version: @version, columns: @columns })
+
+  // SQL ignores case, so two such names would be one column with two fields in it.
+  if @columns.any((name, _) => name.equals_no_case_ascii(column.name)) {
+    fail Problem.duplicate_column(column.name)
+  }
+
+  @version += 1
+  @columns[column.name] = column
+}
+
+// Adds a field, and returns the place that it was given.
+pub fn Layout.add(edit self, name: Str, definition: Definition) -> Place fails Problem {
+  claim fails == ((old @fields).has(name) or (old self).best_place(definition) is none)
+  claim if fails { identical(self, old self) }
+  claim if succeeds {
+    (old self).is_free(result) and @fields.get(name) == Field { definition, place: result }
+  }
+
+  claim every other: Text {
+    other == name or @fields.get(other) == (old @fields).get(other)
+  }
+
+  if @fields.has(name) { fail Problem.duplicate_field(name) }
+  place = @best_place(definition) else fail Problem.no_indexed_column(name)
+  @version += 1
+  @holders[place] = :field(name)
+  @fields[name] = Field { definition, place }
+  place
+}
+
+pub fn Layout.field(self, name: Str) -> read Field fails Problem {
+  @fields.get(name) else fail Problem.unknown_field(name)
+}
+
+pub fn Layout.is_free(self, place: Place) -> Bool { not @holders.has(place) }
+
+// Returns the place that a new field would get, or none if it would be refused.
+pub fn Layout.best_place(self, definition: Definition) -> Place? {
+  claim if result is some(place) { @is_free(place) and can_keep(@columns, place, definition) }
+  claim if result is some(:overflow(key)) { key.number == @version + 1 }
+  claim if result is none { definition.is_searchable }
+
+  // Overflow and refusal are last resorts.
+  claim (result is some(:column(_)))
+    == any _, column in @columns { @is_available(column, definition) }
+
+  if @best_column(definition) is some(column) { return :column(column.name) }
+  if definition.is_searchable { none } else { :overflow(OverflowKey { number: @version + 1 }) }
+}
+
+// Returns the narrowest available column, and the first of those if there's a tie.
+fn Layout.best_column(self, definition: Definition) -> Column? {
+  claim if result is some(best) {
+    @columns.get(best.name) == best and @is_available(best, definition)
+  }
+
+  claim every _, column in @columns {
+    if @is_available(column, definition) {
+      result is some(best) and not column.is_narrower_than(best)
+    }
+  }
+
+  var best: Column? = none
+  for _, column in @columns {
+    if not @is_available(column, definition) { continue }
+    if best is some(rival) and not column.is_narrower_than(rival) { continue }
+    best = column
+  }
+
+  best
+}
+
+fn Layout.is_available(self, column: Column, definition: Definition) -> Bool {
+  column.is_offered_to(definition) and @is_free(:column(column.name))
+}

@@ -1,0 +1,18 @@
+// The reasons for which a call is refused. A Text is the name of the field or column at fault.
+
+pub type Problem =
+  | duplicate_column(Text)
+  | duplicate_field(Text)
+  | unknown_field(Text)
+  | no_indexed_column(Text)
+
+Problem is Shown {
+  fn text(self) -> Text {
+    match self {
+      :duplicate_column(name) => "there is already a column named {name}"
+      :duplicate_field(name) => "there is already a field named {name}"
+      :unknown_field(name) => "there is no field named {name}"
+      :no_indexed_column(name) => "{name} is searchable, and no indexed column that fits it is free"
+    }
+  }
+}

@@ -1,0 +1,55 @@
+import sparecolumns { Column, Layout }
+import ./helpers { empty_layout, plain, searchable }
+
+test "a field gets the narrowest free column that fits, and then overflow" {
+  var layout = empty_layout()
+  expect layout.add("a", plain(:text(10))) == :column("short")
+  expect layout.add("b", plain(:text(10))) == :column("medium")
+  expect layout.add("c", plain(:text(10))) == :column("long")
+  expect layout.add("d", plain(:text(10))) is :overflow(_)
+  expect layout.add("e", plain(:text(10))) != layout.field("d").place
+}
+
+test "a field never gets a column that's too short, or of another kind" {
+  var layout = empty_layout()
+  expect layout.add("a", plain(:text(11))) == :column("medium")
+  expect layout.add("b", plain(:long_text)) == :column("long")
+  expect layout.add("c", plain(:text(11))) is :overflow(_)
+  expect layout.add("d", plain(:decimal)) is :overflow(_)
+}
+
+test "indexed columns are kept for searchable fields" {
+  var layout = empty_layout()
+  expect layout.add("a", plain(:integer)) == :column("int_1")
+  expect layout.add("b", plain(:integer)) == :column("int_2")
+  expect layout.add("c", plain(:integer)) is :overflow(_)
+  expect layout.add("d", searchable(:integer)) == :column("indexed_int")
+}
+
+test "a searchable field is refused, and not sent to overflow" {
+  var layout = empty_layout()
+  _ = layout.add("a", searchable(:integer))
+  expect layout.add("b", searchable(each(:integer, :date, :text(101)))) fails :no_indexed_column(
+    "b"
+  )
+  expect layout.field("b") fails :unknown_field("b")
+}
+
+test "a field's name can't be used twice" {
+  var layout = empty_layout()
+  _ = layout.add("a", plain(:integer))
+  expect layout.add("a", plain(:date)) fails :duplicate_field("a")
+}
+
+test "a column can't be listed twice, even in another case" {
+  name = each("day", "DAY")
+  columns = [Column { name: "day", kind: :date }, Column { name, kind: :date }]
+  expect Layout.new("acme", columns) fails :duplicate_column(_)
+}
+
+test "a column that's added later can be used" {
+  var layout = Layout.new("acme", [])
+  expect layout.best_place(searchable(:date)) is none
+  layout.add_column(Column { name: "day", kind: :date, is_indexed: true })
+  expect layout.add("due", searchable(:date)) == :column("day")
+}
