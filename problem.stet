@@ -1,10 +1,13 @@
-// The reasons for which a call is refused. A Text is the name of the field or column at fault.
+// The reasons for which a call is refused. A Text is the name of the field, column or tenant at
+// fault.
 
 pub type Problem =
   | duplicate_column(Text)
   | duplicate_field(Text)
   | unknown_field(Text)
   | no_indexed_column(Text)
+  | does_not_fit(Text)
+  | wrong_tenant(Text)
 
 Problem is Shown {
   fn text(self) -> Text {
@@ -13,6 +16,8 @@ Problem is Shown {
       :duplicate_field(name) => "there is already a field named {name}"
       :unknown_field(name) => "there is no field named {name}"
       :no_indexed_column(name) => "{name} is searchable, and no indexed column that fits it is free"
+      :does_not_fit(name) => "the value for {name} is of the wrong kind, or too long"
+      :wrong_tenant(name) => "that belongs to another tenant, {name}"
     }
   }
 }

@@ -5,8 +5,11 @@
 
 pub module
 
+part records
+
 import ./placement
 import ./problem
+import ./rows
 import ./values
 
 pub type Column = placement.Column
@@ -17,6 +20,7 @@ pub type Number = values.Number
 pub type OverflowKey = placement.OverflowKey
 pub type Place = placement.Place
 pub type Problem = problem.Problem
+pub type Row = rows.Row
 pub type Value = values.Value
 
 // A live field, and the place that it's read from.

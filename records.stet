@@ -1,0 +1,76 @@
+// Translates between records, which are keyed by field, and rows, which are keyed by place.
+part of sparecolumns
+
+// A field that has no value is left out.
+pub type Record = Map<Text, Value>
+
+// Returns one field's value, or none if this row has no value for it.
+pub fn Layout.get(self, row: Row, name: Str) -> Value? fails Problem {
+  claim fails == (row.tenant != @tenant or not @fields.has(name))
+  claim if succeeds { result == @value_in(row, name) }
+
+  @check_tenant(row)
+  row.at(@field(name).place)
+}
+
+// Writes one field's value, or removes it if given none.
+pub fn Layout.set(self, edit row: Row, name: Str, value: Value?) fails Problem {
+  claim succeeds == (row.tenant == @tenant and @can_write(name, value))
+  claim if fails { identical(row, old row) }
+  claim row.tenant == old row.tenant
+  claim if succeeds { @value_in(row, name) == value }
+  claim every other: Text {
+    other == name or @value_in(row, other) == @value_in(old row, other)
+  }
+
+  @check_tenant(row)
+  field = @field(name)
+  if value is some(given) and not field.definition.kind.accepts(given) {
+    fail Problem.does_not_fit(name)
+  }
+
+  row.put(field.place, value)
+}
+
+pub fn Layout.to_record(self, row: Row) -> Record fails Problem {
+  claim fails == (row.tenant != @tenant)
+  claim if succeeds {
+    every name: Text { result.get(name) == @value_in(row, name) }
+  }
+
+  @check_tenant(row)
+  var record = Record()
+  for name, field in @fields {
+    if row.at(field.place) is some(value) { record[name] = value }
+  }
+
+  record
+}
+
+// Builds a whole row. To store it over an old one, set the columns that it lacks to NULL.
+pub fn Layout.to_row(self, record: Record) -> Row fails Problem {
+  claim succeeds == every name, value in record { @can_write(name, value) }
+  claim if succeeds { result.tenant == @tenant }
+  claim if succeeds {
+    every name: Text { @value_in(result, name) == record.get(name) }
+  }
+
+  var row = Row { tenant: @tenant }
+  for name, value in record { @set(edit row, name, value) }
+  row
+}
+
+// Another tenant keeps other fields in the same columns.
+fn Layout.check_tenant(self, row: Row) fails Problem {
+  if row.tenant != @tenant { fail Problem.wrong_tenant(row.tenant) }
+}
+
+pub spec fn Layout.value_in(self, row: Row, name: Str) -> Value? {
+  if @fields.get(name) is some(field) { row.at(field.place) } else { none }
+}
+
+pub spec fn Layout.can_write(self, name: Str, value: Value?) -> Bool {
+  field = @fields.get(name) else return false
+  given = value else return true
+  field.definition.kind.accepts(given)
+}

@@ -1,0 +1,35 @@
+// The part of a table's row that holds custom fields.
+import ./placement { OverflowKey, Place }
+import ./values { Value }
+
+// A column that's missing from `columns` is NULL.
+pub data Row {
+  tenant: Text,
+  columns: Map<Text, Value> = Map(),
+  overflow: Map<OverflowKey, Value> = Map(),
+}
+
+pub fn Row.at(self, place: Place) -> Value? {
+  match place {
+    :column(name) => try @columns.get(name)
+    :overflow(key) => try @overflow.get(key)
+  }
+}
+
+internal fn Row.put(edit self, place: Place, value: Value?) {
+  claim @at(place) == value and @tenant == old @tenant
+  claim every other: Place { other == place or @at(other) == (old self).at(other) }
+
+  match place {
+    :column(name) => if value is some(kept) {
+      @columns[name] = kept
+    } else {
+      @columns.swap_remove(name)
+    }
+    :overflow(key) => if value is some(kept) {
+      @overflow[key] = kept
+    } else {
+      @overflow.swap_remove(key)
+    }
+  }
+}
