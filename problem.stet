@@ -8,6 +8,7 @@ pub type Problem =
   | no_indexed_column(Text)
   | does_not_fit(Text)
   | wrong_tenant(Text)
+  | not_pending
 
 Problem is Shown {
   fn text(self) -> Text {
@@ -17,7 +18,8 @@ Problem is Shown {
       :unknown_field(name) => "there is no field named {name}"
       :no_indexed_column(name) => "{name} is searchable, and no indexed column that fits it is free"
       :does_not_fit(name) => "the value for {name} is of the wrong kind, or too long"
-      :wrong_tenant(name) => "that belongs to another tenant, {name}"
+      :wrong_tenant(name) => "the row belongs to another tenant, {name}"
+      :not_pending => "that job has already ended, or belongs to another tenant"
     }
   }
 }

@@ -5,7 +5,7 @@
 
 pub module
 
-part records
+part cleanups, records
 
 import ./placement
 import ./problem
@@ -26,8 +26,8 @@ pub type Value = values.Value
 // A live field, and the place that it's read from.
 pub data Field { definition: Definition, place: Place }
 
-// Why a place isn't free.
-type Holder = field(Text)
+// Why a place isn't free: the named field uses it, or it has waited for a cleanup since a version.
+type Holder = field(Text) | cleanup(Int)
 
 pub type Layout {
   pub readonly tenant: Text,

@@ -1,0 +1,62 @@
+// Removes fields, and holds their places until the old values are gone.
+part of sparecolumns
+
+// The job of emptying one place in all of a tenant's rows. `since` is the version that freed the
+// place, which tells this job from a later one for the same column.
+pub data Cleanup { tenant: Text, place: Place, since: Int }
+
+// Removes a field. Its name can be used again at once, but its place has to be cleared first.
+pub fn Layout.remove(edit self, name: Str) -> List<Cleanup> fails Problem {
+  claim succeeds == (old @fields).has(name)
+  claim if fails { identical(self, old self) }
+  claim not @fields.has(name)
+  claim every other: Text {
+    other == name or @fields.get(other) == (old @fields).get(other)
+  }
+
+  claim if succeeds {
+    every cleanup in result { @is_waiting_for(cleanup) }
+  }
+
+  place = @field(name).place
+  @version += 1
+  @fields.swap_remove(name)
+  @holders[place] = :cleanup(@version)
+  [Cleanup { tenant: @tenant, place, since: @version }]
+}
+
+// Lists the cleanups that haven't been confirmed, so that they can be resumed after a restart.
+pub fn Layout.cleanups(self) -> List<Cleanup> {
+  @holders.filter_map((place, holder) => {
+    :cleanup(since) = holder else return none
+    Cleanup { tenant: @tenant, place, since }
+  })
+}
+
+pub fn Layout.is_waiting_for(self, cleanup: Cleanup) -> Bool {
+  cleanup.tenant == @tenant and @holders.get(cleanup.place) == :cleanup(cleanup.since)
+}
+
+// Does a cleanup's work on one row. It's safe to repeat.
+pub fn Layout.clear(self, edit row: Row, cleanup: Cleanup) fails Problem {
+  claim succeeds == (row.tenant == @tenant and @is_waiting_for(cleanup))
+  claim if succeeds { row.at(cleanup.place) is none } else { identical(row, old row) }
+
+  // No live value is ever erased.
+  claim every name: Text { @value_in(row, name) == @value_in(old row, name) }
+
+  @check_tenant(row)
+  if not @is_waiting_for(cleanup) { fail Problem.not_pending }
+  row.put(cleanup.place, none)
+}
+
+// Takes the caller's word that none of the tenant's rows has a value in the place, and frees it.
+pub fn Layout.confirm_cleared(edit self, cleanup: Cleanup) fails Problem {
+  claim succeeds == (old self).is_waiting_for(cleanup)
+  claim if succeeds { @is_free(cleanup.place) } else { identical(self, old self) }
+  claim identical(@fields, old @fields)
+
+  if not @is_waiting_for(cleanup) { fail Problem.not_pending }
+  @version += 1
+  @holders.swap_remove(cleanup.place)
+}
