@@ -38,3 +38,42 @@ pub fn Kind.includes(self, other: Kind) -> Bool {
     :long_text | :integer | :decimal | :boolean | :date => self == other
   }
 }
+
+// Returns the value as it would be after its field changed to this kind, or none if the kind can't
+// hold it exactly. Nothing is cut short or rounded.
+pub fn Value.convert(self, kind: Kind) -> Value? {
+  claim if result is some(converted) { kind.accepts(converted) }
+  claim if kind.accepts(self) { result == self }
+
+  if kind.accepts(self) { return self }
+  converted = try kind.parse(@spelling())
+  if kind.accepts(converted) { converted } else { none }
+}
+
+fn Value.spelling(self) -> Text {
+  match self {
+    :text(text) => text
+    :integer(number) => "{number}"
+    :decimal(number) => number.text().without_trailing_zeros()
+    :boolean(is_set) => "{is_set}"
+    :date(date) => "{date}"
+  }
+}
+
+// A number has to be spelled as it would be printed, apart from zeros that end a fraction. Text
+// such as "007" or "+44" is probably a code, which would lose a part of itself as a number.
+fn Kind.parse(self, text: Str) -> Value? {
+  match self {
+    :text(_) | :long_text => :text(text)
+    :integer => {
+      value = Value.integer(try text.to_int())
+      if value.spelling() == text { value } else { none }
+    }
+    :decimal => {
+      value = Value.decimal(try Number.read(text))
+      if value.spelling() == text.without_trailing_zeros() { value } else { none }
+    }
+    :boolean => if text == "true" or text == "false" { :boolean(text == "true") } else { none }
+    :date => :date(try time.Date.parse(text))
+  }
+}
