@@ -5,7 +5,8 @@ part of sparecolumns
 // place, which tells this job from a later one for the same column.
 pub data Cleanup { tenant: Text, place: Place, since: Int }
 
-// Removes a field. Its name can be used again at once, but its place has to be cleared first.
+// Removes a field, even one that's moving. Its name can be used again at once, but its places have
+// to be cleared first.
 pub fn Layout.remove(edit self, name: Str) -> List<Cleanup> fails Problem {
   claim succeeds == (old @fields).has(name)
   claim if fails { identical(self, old self) }
@@ -18,11 +19,24 @@ pub fn Layout.remove(edit self, name: Str) -> List<Cleanup> fails Problem {
     every cleanup in result { @is_waiting_for(cleanup) }
   }
 
-  place = @field(name).place
+  field = @field(name)
   @version += 1
   @fields.swap_remove(name)
+  var cleanups: List<Cleanup> = [@release(field.place)]
+  if field.target is some(target) and target.place != field.place {
+    cleanups.push(@release(target.place))
+  }
+
+  cleanups
+}
+
+// Holds a place that a field has stopped using.
+fn Layout.release(edit self, place: Place) -> Cleanup {
+  proved require @holders.get(place) is some(:field(_))
+  proved require every _, field in @fields { not field.occupies(place) }
+
   @holders[place] = :cleanup(@version)
-  [Cleanup { tenant: @tenant, place, since: @version }]
+  Cleanup { tenant: @tenant, place, since: @version }
 }
 
 // Lists the cleanups that haven't been confirmed, so that they can be resumed after a restart.

@@ -8,6 +8,8 @@ pub type Problem =
   | no_indexed_column(Text)
   | does_not_fit(Text)
   | wrong_tenant(Text)
+  | moving(Text)
+  | cannot_convert(Text)
   | not_pending
 
 Problem is Shown {
@@ -19,6 +21,8 @@ Problem is Shown {
       :no_indexed_column(name) => "{name} is searchable, and no indexed column that fits it is free"
       :does_not_fit(name) => "the value for {name} is of the wrong kind, or too long"
       :wrong_tenant(name) => "the row belongs to another tenant, {name}"
+      :moving(name) => "{name} is moving, and that move has to be finished or canceled first"
+      :cannot_convert(name) => "the value for {name} can't be kept exactly in the field's new kind"
       :not_pending => "that job has already ended, or belongs to another tenant"
     }
   }

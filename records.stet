@@ -13,7 +13,8 @@ pub fn Layout.get(self, row: Row, name: Str) -> Value? fails Problem {
   row.at(@field(name).place)
 }
 
-// Writes one field's value, or removes it if given none.
+// Writes one field's value, or removes it if given none. While the field is moving, the value has
+// to suit its target too, since this row may have been copied already.
 pub fn Layout.set(self, edit row: Row, name: Str, value: Value?) fails Problem {
   claim succeeds == (row.tenant == @tenant and @can_write(name, value))
   claim if fails { identical(row, old row) }
@@ -29,6 +30,7 @@ pub fn Layout.set(self, edit row: Row, name: Str, value: Value?) fails Problem {
     fail Problem.does_not_fit(name)
   }
 
+  if field.target is some(target) { row.put(target.place, target.convert(name, value)) }
   row.put(field.place, value)
 }
 
@@ -72,5 +74,6 @@ pub spec fn Layout.value_in(self, row: Row, name: Str) -> Value? {
 pub spec fn Layout.can_write(self, name: Str, value: Value?) -> Bool {
   field = @fields.get(name) else return false
   given = value else return true
+  if field.target is some(target) and not target.can_take(value) { return false }
   field.definition.kind.accepts(given)
 }

@@ -5,7 +5,7 @@
 
 pub module
 
-part cleanups, records
+part cleanups, moves, records
 
 import ./placement
 import ./problem
@@ -23,8 +23,16 @@ pub type Problem = problem.Problem
 pub type Row = rows.Row
 pub type Value = values.Value
 
-// A live field, and the place that it's read from.
-pub data Field { definition: Definition, place: Place }
+// A live field, and the place that it's read and searched in. It has a target while it's moving.
+pub data Field { definition: Definition, place: Place, target: Target? = none }
+
+// What a field will be when its move is finished. `since` is the version that started the move,
+// which tells it from a later move to the same column.
+pub data Target { definition: Definition, place: Place, since: Int }
+
+pub spec fn Field.occupies(self, place: Place) -> Bool {
+  @place == place or (@target is some(target) and target.place == place)
+}
 
 // Why a place isn't free: the named field uses it, or it has waited for a cleanup since a version.
 type Holder = field(Text) | cleanup(Int)
@@ -43,6 +51,15 @@ pub type Layout {
   claim every name, field in @fields { @holders.get(field.place) == :field(name) }
 
   claim every _, field in @fields { can_keep(@columns, field.place, field.definition) }
+
+  // The same goes for a target. It can be the field's own place only if no value has to change.
+  claim every name, field in @fields {
+    if field.target is some(target) {
+      @holders.get(target.place) == :field(name)
+        and can_keep(@columns, target.place, target.definition)
+        and (target.place != field.place or field.definition.kind.includes(target.definition.kind))
+    }
+  }
 
   // So the next version's number is a key that has never been used.
   claim every place, _ in @holders {
@@ -99,7 +116,7 @@ pub fn Layout.add(edit self, name: Str, definition: Definition) -> Place fails P
   place
 }
 
-pub fn Layout.field(self, name: Str) -> read Field fails Problem {
+pub fn Layout.field(self, name: Str) -> Field fails Problem {
   @fields.get(name) else fail Problem.unknown_field(name)
 }
 

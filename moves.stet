@@ -1,0 +1,132 @@
+// Changes a field's definition or its place.
+//
+// While a field is moving, it's read from its old place in its old kind, and written to both
+// places. The old place stays complete until the move is finished, so it doesn't matter which rows
+// have been copied so far, and canceling loses nothing.
+part of sparecolumns
+
+// The job of copying one field in all of a tenant's rows. If `from` and `to` are the same, the
+// field is being shortened where it is, and its values only have to be checked.
+pub data Move { tenant: Text, field: Text, from: Place, to: Target }
+
+// Gives a field a new definition. Returns none if that's done already, and otherwise the move that
+// will do it.
+pub fn Layout.change(edit self, name: Str, definition: Definition) -> Move? fails Problem {
+  claim if fails { identical(self, old self) }
+  claim every other: Text {
+    other == name or @fields.get(other) == (old @fields).get(other)
+  }
+
+  claim if succeeds {
+    if result is some(move) {
+      @is_running(move) and move.field == name and move.to.definition == definition
+    } else {
+      @fields.get(name) is some(field) and field.definition == definition
+    }
+  }
+
+  field = @resting_field(name)
+  kind = field.definition.kind
+  is_wider = definition.kind.includes(kind)
+  can_stay =
+    (is_wider or kind.includes(definition.kind)) and can_keep(@columns, field.place, definition)
+  if can_stay and is_wider {
+    @version += 1
+    @fields[name].definition = definition
+    return none
+  }
+
+  if can_stay { return @start_move(name, definition, field.place) }
+  place = @best_place(definition) else fail Problem.no_indexed_column(name)
+  @start_move(name, definition, place)
+}
+
+fn Layout.resting_field(self, name: Str) -> Field fails Problem {
+  field = @field(name)
+  if field.target is not none { fail Problem.moving(name) }
+  field
+}
+
+fn Layout.start_move(edit self, name: Str, definition: Definition, place: Place) -> Move {
+  proved require @fields.get(name) is some(field) and field.target is none
+  proved require can_keep(@columns, place, definition)
+  proved require if place is :overflow(key) { key.number <= @version + 1 }
+  proved require @is_free(place)
+    or (place == @fields[name].place and @fields[name].definition.kind.includes(definition.kind))
+
+  @version += 1
+  target = Target { definition, place, since: @version }
+  @holders[place] = :field(name)
+  @fields[name].target = target
+  Move { tenant: @tenant, field: name, from: @fields[name].place, to: target }
+}
+
+// Lists the moves that haven't ended, so that they can be resumed after a restart.
+pub fn Layout.moves(self) -> List<Move> {
+  @fields.filter_map((name, field) => {
+    Move { tenant: @tenant, field: name, from: field.place, to: try field.target }
+  })
+}
+
+pub fn Layout.is_running(self, move: Move) -> Bool {
+  field = @fields.get(move.field) else return false
+  move.tenant == @tenant and field.place == move.from and field.target == move.to
+}
+
+// Does a move's work on one row. It's safe to repeat. If the row's value can't be converted, `set`
+// a better one or cancel the move.
+pub fn Layout.copy_value(self, edit row: Row, move: Move) fails Problem {
+  claim succeeds
+    == (row.tenant == @tenant and @is_running(move) and move.to.can_take(old row.at(move.from)))
+  claim if fails { identical(row, old row) }
+
+  @check_tenant(row)
+  if not @is_running(move) { fail Problem.not_pending }
+  row.put(move.to.place, move.to.convert(move.field, row.at(move.from)))
+}
+
+fn Target.convert(self, name: Str, value: Value?) -> Value? fails Problem {
+  given = try value
+  given.convert(@definition.kind) else fail Problem.cannot_convert(name)
+}
+
+pub spec fn Target.can_take(self, value: Value?) -> Bool {
+  if value is some(given) { given.convert(@definition.kind) is not none } else { true }
+}
+
+// Takes the caller's word that all of the tenant's rows have been copied, and switches the field to
+// its new place and definition. Returns the cleanup of the old place, if it left one.
+pub fn Layout.finish_move(edit self, move: Move) -> List<Cleanup> fails Problem {
+  claim succeeds == (old self).is_running(move)
+  claim if fails { identical(self, old self) }
+  claim if succeeds {
+    @fields.get(move.field) == Field { definition: move.to.definition, place: move.to.place }
+  }
+
+  claim every other: Text {
+    other == move.field or @fields.get(other) == (old @fields).get(other)
+  }
+
+  if not @is_running(move) { fail Problem.not_pending }
+  @version += 1
+  @fields[move.field] = Field { definition: move.to.definition, place: move.to.place }
+  if move.from == move.to.place { [] } else { [@release(move.from)] }
+}
+
+// Leaves the field as it was before the move. Returns the cleanup of the copies, if there are any.
+pub fn Layout.cancel_move(edit self, move: Move) -> List<Cleanup> fails Problem {
+  claim succeeds == (old self).is_running(move)
+  claim if fails { identical(self, old self) }
+  claim if succeeds {
+    @fields.get(move.field) == Field { ..(old @fields)[move.field], target: none }
+  }
+
+  claim every other: Text {
+    other == move.field or @fields.get(other) == (old @fields).get(other)
+  }
+
+  if not @is_running(move) { fail Problem.not_pending }
+  @version += 1
+  @fields[move.field].target = none
+  if move.from == move.to.place { [] } else { [@release(move.to.place)] }
+}
