@@ -21,7 +21,7 @@ pub fn Layout.remove(edit self, name: Str) -> List<Cleanup> fails Problem {
 
   field = @field(name)
   @version += 1
-  @fields.swap_remove(name)
+  @fields.retain((other, _) => other != name)
   var cleanups: List<Cleanup> = [@release(field.place)]
   if field.target is some(target) and target.place != field.place {
     cleanups.push(@release(target.place))

@@ -5,7 +5,7 @@
 
 pub module
 
-part cleanups, moves, records
+part cleanups, improving, moves, records
 
 import ./placement
 import ./problem
@@ -42,6 +42,7 @@ pub type Layout {
   // Goes up by one with each change.
   pub readonly version: Int,
   pub readonly columns: Map<Text, Column>,
+  // In the order that they were added.
   pub readonly fields: Map<Text, Field>,
   holders: Map<Place, Holder>,
 }
