@@ -117,6 +117,53 @@ pub fn Layout.add(edit self, name: Str, definition: Definition) -> Place fails P
   place
 }
 
+// Gives a field another name. No row has to change.
+pub fn Layout.rename(edit self, name: Str, new_name: Str) fails Problem {
+  claim succeeds
+    == ((old @fields).get(name) is some(field)
+      and field.target is none
+      and (new_name == name or not (old @fields).has(new_name)))
+  claim if fails { identical(self, old self) }
+  claim if succeeds {
+    every other: Text {
+      @fields.get(other)
+        == if other == new_name {
+          (old @fields).get(name)
+        } else if other == name {
+          none
+        } else {
+          (old @fields).get(other)
+        }
+    }
+  }
+
+  place = @resting_field(name).place
+  if new_name == name { return }
+  if @fields.has(new_name) { fail Problem.duplicate_field(new_name) }
+  @version += 1
+  @holders[place] = :field(new_name)
+  @fields = with_key_renamed(@fields, name, new_name)
+}
+
+// Keeps the field's position among the others.
+fn with_key_renamed(fields: Map<Text, Field>, name: Str, new_name: Str) -> Map<Text, Field> {
+  proved require name != new_name and not fields.has(new_name)
+  claim result.get(new_name) == fields.get(name) and not result.has(name)
+  claim every other: Text {
+    other == name or other == new_name or result.get(other) == fields.get(other)
+  }
+
+  var renamed = Map<Text, Field>()
+  for key, field in fields {
+    invariant not renamed.has(name)
+    invariant renamed.get(new_name) == if _rest.has(name) { none } else { fields.get(name) }
+
+    if key == name { renamed[new_name] = field } else { renamed[key] = field }
+  }
+
+  renamed
+}
+
 pub fn Layout.field(self, name: Str) -> Field fails Problem {
   @fields.get(name) else fail Problem.unknown_field(name)
 }

@@ -1,4 +1,4 @@
-import sparecolumns { Layout, Record, Row }
+import sparecolumns { Layout, Record, Row, Value }
 import ./helpers { empty_layout, plain }
 
 fn shop_layout() -> Layout {
@@ -45,4 +45,22 @@ test "another tenant's row can't be read or written" {
   expect layout.to_record(row) fails :wrong_tenant("globex")
   expect layout.get(row, "stock") fails :wrong_tenant("globex")
   expect layout.set(edit row, "stock", :integer(1)) fails :wrong_tenant("globex")
+}
+
+test "a renamed field keeps its values and its position, and its old name starts empty" {
+  var layout = shop_layout()
+  row = layout.to_row(Map.of_pairs([("color", :text("teal"))]))
+  layout.rename("color", "shade")
+  _ = layout.add("color", plain(:text(5)))
+  expect layout.fields.keys() == ["shade", "stock", "price", "color"]
+  expect layout.to_record(row) == Map.of_pairs([("shade", Value.text("teal"))])
+}
+
+test "renaming can't replace a field, or rename one that's moving" {
+  var layout = shop_layout()
+  expect layout.rename("color", "color") succeeds
+  expect layout.rename("color", "stock") fails :duplicate_field("stock")
+
+  _ = layout.change("color", plain(:integer))
+  expect layout.rename("color", "shade") fails :moving("color")
 }
