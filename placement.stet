@@ -1,4 +1,5 @@
 // The rules for where a field may be kept, and which of two columns is better for it.
+import json { Json }
 import ./values { Kind }
 
 // One of the table's spare columns.
@@ -9,12 +10,18 @@ pub data Definition { kind: Kind, is_searchable: Bool = false }
 
 // Where a field's values are: in the column with this name, or in the overflow map under this key.
 pub type Place = column(Text) | overflow(OverflowKey)
+pub Place is Json
 
 // A key is never used twice, and has nothing to do with its field's name.
 pub data OverflowKey { number: Int }
 
-OverflowKey is Shown {
+// As text, so that an overflow map is a plain JSON object.
+pub OverflowKey is Shown, FromText {
   fn text(self) -> Text { "f{@number}" }
+
+  fn read(text: Str) -> OverflowKey? {
+    OverflowKey { number: try (try text.strip_prefix("f")).to_int() }
+  }
 }
 
 Place is Shown {

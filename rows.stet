@@ -1,9 +1,10 @@
 // The part of a table's row that holds custom fields.
+import json { Json }
 import ./placement { OverflowKey, Place }
 import ./values { Value }
 
 // A column that's missing from `columns` is NULL.
-pub data Row {
+pub data Row is Json {
   tenant: Text,
   columns: Map<Text, Value> = Map(),
   overflow: Map<OverflowKey, Value> = Map(),

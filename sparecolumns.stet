@@ -7,6 +7,7 @@ pub module
 
 part cleanups, improving, moves, records
 
+import json { Json }
 import ./placement
 import ./problem
 import ./rows
@@ -62,10 +63,20 @@ pub type Layout {
     }
   }
 
-  // So the next version's number is a key that has never been used.
+  // The next version's number has never been used, as an overflow key or for a job.
   claim every place, _ in @holders {
     if place is :overflow(key) { key.number <= @version }
   }
+
+  claim every _, holder in @holders {
+    if holder is :cleanup(since) { since <= @version }
+  }
+  claim every _, field in @fields {
+    if field.target is some(target) { target.since <= @version }
+  }
+
+// Reading a layout tests the claims above, so a damaged one is refused.
+pub Layout is Json { is_saved = true }
 
 fn can_keep(columns: Map<Text, Column>, place: Place, definition: Definition) -> Bool {
   match place {

@@ -12,7 +12,7 @@ pub type Kind = text(Length) | long_text | integer | decimal | boolean | date
 pub Kind is Json
 
 pub type Value = text(Text) | integer(Int) | decimal(Number) | boolean(Bool) | date(time.Date)
-pub Value is Json
+pub Value is Json { is_saved = true }
 
 pub fn Kind.accepts(self, value: Value) -> Bool {
   match self {

@@ -1,0 +1,71 @@
+import json
+import sparecolumns { Cleanup, Column, Layout, Move, OverflowKey, Value }
+import ./helpers { plain, searchable }
+
+// It has a column that's waiting to be cleared, a searchable field and a field that's moving.
+fn busy_layout() -> Layout {
+  var layout = Layout.new("acme", [
+    Column { name: "i1", kind: :integer, is_indexed: true },
+    Column { name: "t1", kind: :text(9) },
+  ])
+  _ = layout.add("gone", plain(:text(9)))
+  _ = layout.add("desk", searchable(:integer))
+  _ = layout.add("size", plain(:long_text))
+  _ = layout.remove("gone")
+  _ = layout.change("size", plain(:decimal))
+  layout
+}
+
+// Callers have stored this form, so it must stay readable.
+const saved_parts: List<Text> = [
+  `{"tenant":"acme","version":7,"columns":{`,
+  `"i1":{"name":"i1","kind":"integer","is_indexed":true},`,
+  `"t1":{"name":"t1","kind":{"text":9},"is_indexed":false}},"fields":{`,
+  `"desk":{"definition":{"kind":"integer","is_searchable":true},"place":{"column":"i1"}},`,
+  `"size":{"definition":{"kind":"long_text","is_searchable":false},"place":{"overflow":"f5"},`,
+  `"target":{"definition":{"kind":"decimal","is_searchable":false},`,
+  `"place":{"overflow":"f7"},"since":7}}},"holders":[`,
+  `[{"column":"t1"},{"cleanup":6}],[{"column":"i1"},{"field":"desk"}],`,
+  `[{"overflow":"f5"},{"field":"size"}],[{"overflow":"f7"},{"field":"size"}]]}`,
+]
+
+const saved: Text = saved_parts.join("")
+
+test "a layout is saved with its unfinished jobs" {
+  layout = busy_layout()
+  expect json.encode(layout) == saved
+
+  loaded = json.decode<Layout>(saved)
+  expect loaded.fields == layout.fields
+  expect loaded.moves() == layout.moves() and loaded.cleanups() == layout.cleanups()
+}
+
+test "a saved layout that breaks a rule is refused" {
+  (sound, damaged) = each(
+    (`"place":{"overflow":"f5"}`, `"place":{"column":"i1"}`),
+    (`"place":{"overflow":"f5"}`, `"place":{"overflow":"f7"}`),
+    (`"long_text","is_searchable":false`, `"long_text","is_searchable":true`),
+    (`"decimal","is_searchable":false`, `"decimal","is_searchable":true`),
+    (`"is_indexed":true`, `"is_indexed":false`),
+    (`"version":7`, `"version":6`),
+    (`"cleanup":6`, `"cleanup":8`),
+    (`"since":7`, `"since":8`),
+  )
+  expect json.decode<Layout>(saved.replace(sound, damaged)) fails json.Error { .. }
+}
+
+test "jobs can be sent through a queue" {
+  var layout = busy_layout()
+  layout.confirm_cleared(json.decode<Cleanup>(json.encode(layout.cleanups()[0])))
+  _ = layout.finish_move(json.decode<Move>(json.encode(layout.moves()[0])))
+  expect layout.field("size").definition.kind == :decimal
+}
+
+test "an overflow map is a JSON object" {
+  row = busy_layout().to_row(Map.of_pairs([("size", :text("1.5"))]))
+  expect json.encode(row.overflow) == `{"f7":{"decimal":1.500000},"f5":{"text":"1.5"}}`
+}
+
+test "any overflow map reads back from JSON" (overflow: Map<OverflowKey, Value>) {
+  expect json.decode<Map<OverflowKey, Value>>(json.encode(overflow)) == overflow
+}
