@@ -1,0 +1,252 @@
+// Runs long random histories on a layout and its rows, beside a model that keeps records by name
+// and knows nothing of columns. Jobs advance a row at a time, among writes and other changes.
+import json
+import random
+import sparecolumns { Cleanup, Column, Definition, Kind, Layout, Move, Place, Record, Row, Value }
+
+const row_count = 3
+const names: List<Text> = ["a", "b", "c", "d"]
+const kinds: List<Kind> = [:text(1), :text(2), :long_text, :integer]
+const samples: List<Value> = [:text("7"), :text("42"), :text("x"), :integer(7), :integer(42)]
+
+// There are few, so that they're fought over and reused.
+const columns: List<Column> = [
+  Column { name: "long", kind: :long_text },
+  Column { name: "short", kind: :text(1) },
+  Column { name: "indexed_text", kind: :text(2), is_indexed: true },
+  Column { name: "int", kind: :integer },
+  Column { name: "indexed_int", kind: :integer, is_indexed: true },
+]
+
+// What a sample is as a value of this kind, if it can be one.
+fn model_convert(value: Value, kind: Kind) -> Value? {
+  digits: Text = match value {
+    :text(text) => text
+    :integer(number) => "{number}"
+    else => panic("that isn't a sample")
+  }
+
+  match kind {
+    :integer => :integer(try digits.to_int())
+    :text(limit) if digits.size > limit => none
+    else => :text(digits)
+  }
+}
+
+// A job, and the rows that it has been run on.
+data Progress<Job: Owned> { job: Job, rows_done: Set<Int> = Set() }
+
+data World {
+  rng: random.Rng,
+  layout: Layout,
+  rows: List<Row>,
+  definitions: Map<Text, Definition> = Map(),
+  records: List<Record>,
+  moves: List<Progress<Move>> = [],
+  cleanups: List<Progress<Cleanup>> = [],
+  ended_moves: List<Move> = [],
+  ended_cleanups: List<Cleanup> = [],
+}
+
+fn World.any_name(edit self) -> Text { names[@rng.below(names.size)] }
+
+fn World.any_definition(edit self) -> Definition {
+  Definition { kind: kinds[@rng.below(kinds.size)], is_searchable: @rng.below(3) == 0 }
+}
+
+fn World.move_of(self, name: Str) -> Int? { @moves.find_where(move => move.job.field == name) }
+
+fn World.is_resting(self, name: Str) -> Bool { @definitions.has(name) and @move_of(name) is none }
+
+fn World.queue(edit self, cleanups: [Cleanup]) {
+  for job in cleanups { @cleanups.push(Progress { job }) }
+}
+
+fn World.add(edit self) {
+  name = @any_name()
+  definition = @any_definition()
+  _ = @layout.add(name, definition) catch _ {
+    expect @definitions.has(name) or definition.is_searchable
+    return
+  }
+
+  expect not @definitions.has(name)
+  @definitions[name] = definition
+}
+
+fn World.remove(edit self) {
+  name = @any_name()
+  if @definitions.swap_remove(name) is none { return }
+  @queue(@layout.remove(name))
+  if @move_of(name) is some(at) { @ended_moves.push(@moves.remove(at).job) }
+  for edit record in @records { record.swap_remove(name) }
+}
+
+fn World.rename(edit self) {
+  name = @any_name()
+  new_name = @any_name()
+  if not @is_resting(name) or @definitions.has(new_name) { return }
+  @layout.rename(name, new_name)
+  if @definitions.swap_remove(name) is some(definition) { @definitions[new_name] = definition }
+  for edit record in @records {
+    if record.swap_remove(name) is some(value) { record[new_name] = value }
+  }
+}
+
+fn World.change(edit self) {
+  name = @any_name()
+  definition = @any_definition()
+  started = @layout.change(name, definition) catch _ {
+    expect not @is_resting(name) or definition.is_searchable
+    return
+  }
+
+  expect @is_resting(name)
+  if started is some(job) { @moves.push(Progress { job }) } else { @definitions[name] = definition }
+}
+
+fn World.write(edit self) {
+  name = @any_name()
+  at = @rng.below(row_count)
+  definition = @definitions.get(name) else return
+  sample = samples.get(@rng.below(samples.size + 1))
+  value = sample else {
+    @layout.set(edit @rows[at], name, none)
+    @records[at].swap_remove(name)
+    return
+  }
+
+  next_kind = if @move_of(name) is some(i) {
+    @moves[i].job.to.definition.kind
+  } else {
+    definition.kind
+  }
+
+  if model_convert(value, definition.kind) != value or model_convert(value, next_kind) is none {
+    expect @layout.set(edit @rows[at], name, value) fails _
+    return
+  }
+
+  @layout.set(edit @rows[at], name, value)
+  @records[at][name] = value
+}
+
+// Replaces a whole row, as an application does when it saves a form.
+fn World.rewrite(edit self) {
+  at = @rng.below(row_count)
+  @rows[at] = @layout.to_row(@records[at]) catch :cannot_convert(name) {
+    expect @move_of(name) is not none
+    return
+  }
+}
+
+fn World.advance_move(edit self) {
+  if @moves.is_empty() { return }
+  index = @rng.below(@moves.size)
+  move = @moves[index].job
+  kind = move.to.definition.kind
+  if @moves[index].rows_done.size == row_count {
+    @queue(@layout.finish_move(move))
+    @ended_moves.push(@moves.remove(index).job)
+    @definitions[move.field] = move.to.definition
+    for edit record in @records {
+      value = record.get(move.field) else continue
+      record[move.field] = model_convert(value, kind) else panic("a bad value got past the copy")
+    }
+
+    return
+  }
+
+  at = @rng.below(row_count)
+  if @records[at].get(move.field) is some(value) and model_convert(value, kind) is none {
+    expect @layout.copy_value(edit @rows[at], move) fails :cannot_convert(_)
+  } else {
+    @layout.copy_value(edit @rows[at], move)
+    @moves[index].rows_done.add(at)
+  }
+}
+
+fn World.cancel_move(edit self) {
+  index = @move_of(@any_name()) else return
+  move = @moves.remove(index).job
+  @queue(@layout.cancel_move(move))
+  @ended_moves.push(move)
+}
+
+fn World.advance_cleanup(edit self) {
+  if @cleanups.is_empty() { return }
+  index = @rng.below(@cleanups.size)
+  if @cleanups[index].rows_done.size == row_count {
+    cleanup = @cleanups.remove(index).job
+    @layout.confirm_cleared(cleanup)
+    @ended_cleanups.push(cleanup)
+  } else {
+    at = @rng.below(row_count)
+    @layout.clear(edit @rows[at], @cleanups[index].job)
+    @cleanups[index].rows_done.add(at)
+  }
+}
+
+fn World.repeat_ended_jobs(edit self) {
+  for move in @ended_moves {
+    expect @layout.copy_value(edit @rows[0], move) fails :not_pending
+    expect @layout.finish_move(move) fails :not_pending
+  }
+
+  for cleanup in @ended_cleanups {
+    expect @layout.clear(edit @rows[0], cleanup) fails :not_pending
+    expect @layout.confirm_cleared(cleanup) fails :not_pending
+  }
+}
+
+fn World.step(edit self) {
+  match @rng.below(40) {
+    0..=1 => @add()
+    2 => @remove()
+    3 => @rename()
+    4..=5 => @change()
+    6 => for job in @layout.improve_all() { @moves.push(Progress { job }) }
+    7 => @cancel_move()
+    8 => @repeat_ended_jobs()
+    9 => @layout = json.decode<Layout>(json.encode(@layout))
+    10 => @rewrite()
+    11..=21 => @write()
+    22..=30 => @advance_move()
+    else => @advance_cleanup()
+  }
+}
+
+fn World.check(self) {
+  for at, row in @rows { expect @layout.to_record(row) == @records[at] }
+  expect Map.of_pairs(@layout.fields.map((name, field) => (name, field.definition))) == @definitions
+  expect Set.of(@layout.moves()) == Set.of(@moves.map(move => move.job))
+  expect Set.of(@layout.cleanups()) == Set.of(@cleanups.map(cleanup => cleanup.job))
+
+  var taken: List<Place> = @cleanups.map(cleanup => cleanup.job.place)
+  for _, field in @layout.fields {
+    expect field.place is :column(_) or not field.definition.is_searchable
+    taken.push(field.place)
+    if field.target is some(target) and target.place != field.place { taken.push(target.place) }
+  }
+
+  // No place is shared, and no column is held for nothing.
+  expect Set.of(taken).size == taken.size
+  for column in columns {
+    expect @layout.is_free(:column(column.name)) == not taken.has(:column(column.name))
+  }
+}
+
+test "rows agree with plain records throughout any history" (seed: u32) {
+  set_time_limit(120s)
+  var world = World {
+    rng: random.new(seed),
+    layout: Layout.new("acme", columns),
+    rows: List.filled(row_count, Row { tenant: "acme" }),
+    records: List.filled(row_count, Record()),
+  }
+
+  for _ in 0..600 {
+    world.step()
+    world.check()
+  }
+}
