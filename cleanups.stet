@@ -69,6 +69,9 @@ pub fn Layout.confirm_cleared(edit self, cleanup: Cleanup) fails Problem {
   claim succeeds == (old self).is_waiting_for(cleanup)
   claim if succeeds { @is_free(cleanup.place) } else { identical(self, old self) }
   claim identical(@fields, old @fields)
+  claim every other: Cleanup {
+    other == cleanup or @is_waiting_for(other) == (old self).is_waiting_for(other)
+  }
 
   if not @is_waiting_for(cleanup) { fail Problem.not_pending }
   @version += 1

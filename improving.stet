@@ -18,6 +18,11 @@ pub fn Layout.improve(edit self, name: Str) -> Move? fails Problem {
 // Starts a move for each field that can have a better place now. To see the plan without starting
 // it, call this on a copy. The columns that these moves free may allow more.
 pub fn Layout.improve_all(edit self) -> List<Move> {
+  // Any move that's running afterward either was before, or is new.
+  claim every move: Move {
+    if @is_running(move) { (old self).is_running(move) or move.to.since > old @version }
+  }
+
   var names = @fields.filter((_, field) => field.target is none).keys()
 
   // Fields in overflow gain the most from a column, so they choose first.

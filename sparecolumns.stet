@@ -40,7 +40,7 @@ type Holder = field(Text) | cleanup(Int)
 
 pub type Layout {
   pub readonly tenant: Text,
-  // Goes up by one with each change.
+  // Goes up with each change.
   pub readonly version: Int,
   pub readonly columns: Map<Text, Column>,
   // In the order that they were added.
@@ -73,6 +73,22 @@ pub type Layout {
   }
   claim every _, field in @fields {
     if field.target is some(target) { target.since <= @version }
+  }
+
+  // Callers rely on the version to tell whether their copy is current.
+  claim every pub method { @version > old @version or identical(self, old self) }
+
+  // Only a confirmation frees a place, or ends its wait.
+  claim every pub method except [confirm_cleared] {
+    every place: Place {
+      if @is_free(place) { (old self).is_free(place) }
+    }
+  }
+
+  claim every pub method except [confirm_cleared] {
+    every cleanup: Cleanup {
+      if (old self).is_waiting_for(cleanup) { @is_waiting_for(cleanup) }
+    }
   }
 
 // Reading a layout tests the claims above, so a damaged one is refused.
