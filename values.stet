@@ -50,6 +50,10 @@ pub fn Value.convert(self, kind: Kind) -> Value? {
   if kind.accepts(converted) { converted } else { none }
 }
 
+pub Value is Shown {
+  fn text(self) -> Text { @spelling() }
+}
+
 fn Value.spelling(self) -> Text {
   match self {
     :text(text) => text

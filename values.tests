@@ -67,3 +67,7 @@ test "an integer and a decimal convert only if they are equal" (whole: Int, numb
   expected: Value? = if is_whole { :integer(number.units / 1_000_000) } else { none }
   expect Value.decimal(number).convert(:integer) == expected
 }
+
+test "a value prints as its spelling" {
+  expect "{Value.decimal(2.5)} on {Value.date(leap_day)}" == "2.5 on 2028-02-29"
+}
