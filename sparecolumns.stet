@@ -127,6 +127,7 @@ pub fn Layout.add_column(edit self, column: Column) fails Problem {
 // Adds a field, and returns the place that it was given.
 pub fn Layout.add(edit self, name: Str, definition: Definition) -> Place fails Problem {
   claim fails == ((old @fields).has(name) or (old self).best_place(definition) is none)
+  claim if succeeds { (old self).best_place(definition) == result }
   claim if fails { identical(self, old self) }
   claim if succeeds {
     (old self).is_free(result) and @fields.get(name) == Field { definition, place: result }
