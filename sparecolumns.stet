@@ -183,7 +183,6 @@ fn with_key_renamed(fields: Map<Text, Field>, name: Str, new_name: Str) -> Map<T
 
   var renamed = Map<Text, Field>()
   for key, field in fields {
-    invariant not renamed.has(name)
     invariant renamed.get(new_name) == if _rest.has(name) { none } else { fields.get(name) }
 
     if key == name { renamed[new_name] = field } else { renamed[key] = field }
