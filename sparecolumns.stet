@@ -49,6 +49,9 @@ pub type Layout {
 }
   claim every name, column in @columns { column.name == name }
 
+  // SQL ignores case, so two such names would be one column with two fields in it.
+  claim has_distinct_names(@columns)
+
   // A place has only one holder, so no two fields share one.
   claim every name, field in @fields { @holders.get(field.place) == :field(name) }
 
@@ -78,6 +81,8 @@ pub type Layout {
   // Callers rely on the version to tell whether their copy is current.
   claim every pub method { @version > old @version or identical(self, old self) }
 
+  claim every pub method except [add_column] { identical(@columns, old @columns) }
+
   // Only a confirmation frees a place, or ends its wait.
   claim every pub method except [confirm_cleared] {
     every place: Place {
@@ -94,6 +99,29 @@ pub type Layout {
 // Reading a layout tests the claims above, so a damaged one is refused.
 pub Layout is Json { is_saved = true }
 
+// This runs whenever a layout is read, so it doesn't compare each pair of names.
+fn has_distinct_names(columns: Map<Text, Column>) -> Bool {
+  claim never panics
+  claim result == every a, _ in columns {
+    every b, _ in columns { a == b or a.lower_ascii() != b.lower_ascii() }
+  }
+
+  var seen = Map<Text, Text>()
+  for name, _ in columns {
+    invariant every key, first in seen {
+      columns.has(first) and not _rest.has(first) and first.lower_ascii() == key
+    }
+
+    invariant every done, _ in columns { _rest.has(done) or seen.get(done.lower_ascii()) == done }
+
+    key = name.lower_ascii()
+    if seen.has(key) { return false }
+    seen[key] = name
+  }
+
+  true
+}
+
 fn can_keep(columns: Map<Text, Column>, place: Place, definition: Definition) -> Bool {
   match place {
     :column(name) => columns.get(name) is some(column) and column.can_hold(definition)
@@ -103,19 +131,40 @@ fn can_keep(columns: Map<Text, Column>, place: Place, definition: Definition) ->
 
 // Starts a layout with no fields. The tenant's rows must have nothing in these columns yet.
 pub fn Layout.new(tenant: Str, columns: [Column]) -> Layout fails Problem {
+  claim succeeds == columns.all_distinct(column => column.name.lower_ascii())
   claim if succeeds { result.tenant == tenant and result.fields.is_empty() }
+  claim if succeeds {
+    every column in columns {
+      result.columns.get(column.name) == column and result.is_free(:column(column.name))
+    }
+  }
+
+  claim if succeeds {
+    every _, column in result.columns { columns.has(column) }
+  }
 
   var layout = Layout { tenant, version: 0, columns: Map(), fields: Map(), holders: Map() }
-  for column in columns { layout.add_column(column) }
+  for at, column in columns {
+    invariant every i in 0..at { layout.columns.get(columns[i].name) == columns[i] }
+    invariant every _, added in layout.columns { columns[..at].has(added) }
+    invariant columns[..at].all_distinct(added => added.name.lower_ascii())
+
+    layout.add_column(column)
+  }
+
   layout
 }
 
 // Offers one more column, after the table has grown. The tenant's rows must have nothing in it.
 pub fn Layout.add_column(edit self, column: Column) fails Problem {
-  claim if fails { identical(self, old self) }
+  claim fails == any name, _ in old @columns { name.lower_ascii() == column.name.lower_ascii() }
+  claim if succeeds { @columns.get(column.name) == column } else { identical(self, old self) }
+  claim every other: Text {
+    other == column.name or @columns.get(other) == (old @columns).get(other)
+  }
+
   claim identical(self, Layout { ..old self, version: @version, columns: @columns })
 
-  // SQL ignores case, so two such names would be one column with two fields in it.
   if @columns.any((name, _) => name.equals_no_case_ascii(column.name)) {
     fail Problem.duplicate_column(column.name)
   }

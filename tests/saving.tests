@@ -54,6 +54,18 @@ test "a saved layout that breaks a rule is refused" {
   expect json.decode<Layout>(saved.replace(sound, damaged)) fails json.Error { .. }
 }
 
+fn saved_with_column(name: Str) -> Text {
+  saved.replace(
+    `"columns":{`,
+    `"columns":{"NAME":{"name":"NAME","kind":"date"},`.replace("NAME", name),
+  )
+}
+
+test "a saved layout can't have two columns that SQL would take for one" {
+  expect json.decode<Layout>(saved_with_column("T2")).columns.keys() == ["T2", "i1", "t1"]
+  expect json.decode<Layout>(saved_with_column(each("t1", "T1"))) fails json.Error { .. }
+}
+
 test "jobs can be sent through a queue" {
   var layout = busy_layout()
   layout.confirm_cleared(json.decode<Cleanup>(json.encode(layout.cleanups()[0])))
