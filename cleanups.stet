@@ -22,21 +22,21 @@ pub fn Layout.remove(edit self, name: Str) -> List<Cleanup> fails Problem {
   field = @field(name)
   @version += 1
   @fields.retain((other, _) => other != name)
-  var cleanups: List<Cleanup> = [@release(field.place)]
+  var cleanups: List<Cleanup> = [release(edit @holders, @tenant, field.place, @version)]
   if field.target is some(target) and target.place != field.place {
-    cleanups.push(@release(target.place))
+    cleanups.push(release(edit @holders, @tenant, target.place, @version))
   }
 
   cleanups
 }
 
-// Holds a place that a field has stopped using.
-fn Layout.release(edit self, place: Place) -> Cleanup {
-  proved require @holders.get(place) is some(:field(_))
-  proved require every _, field in @fields { not field.occupies(place) }
+// Holds a place that a field has stopped using. This isn't a method, because the layout's claims
+// are false until it has been done.
+fn release(edit holders: Map<Place, Holder>, tenant: Str, place: Place, since: Int) -> Cleanup {
+  proved require holders.get(place) is some(:field(_))
 
-  @holders[place] = :cleanup(@version)
-  Cleanup { tenant: @tenant, place, since: @version }
+  holders[place] = :cleanup(since)
+  Cleanup { tenant, place, since }
 }
 
 // Lists the cleanups that haven't been confirmed, so that they can be resumed after a restart.

@@ -110,7 +110,8 @@ pub fn Layout.finish_move(edit self, move: Move) -> List<Cleanup> fails Problem 
   if not @is_running(move) { fail Problem.not_pending }
   @version += 1
   @fields[move.field] = Field { definition: move.to.definition, place: move.to.place }
-  if move.from == move.to.place { [] } else { [@release(move.from)] }
+  if move.from == move.to.place { return [] }
+  [release(edit @holders, @tenant, move.from, @version)]
 }
 
 // Leaves the field as it was before the move. Returns the cleanup of the copies, if there are any.
@@ -128,5 +129,6 @@ pub fn Layout.cancel_move(edit self, move: Move) -> List<Cleanup> fails Problem 
   if not @is_running(move) { fail Problem.not_pending }
   @version += 1
   @fields[move.field].target = none
-  if move.from == move.to.place { [] } else { [@release(move.to.place)] }
+  if move.from == move.to.place { return [] }
+  [release(edit @holders, @tenant, move.to.place, @version)]
 }

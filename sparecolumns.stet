@@ -66,6 +66,16 @@ pub type Layout {
     }
   }
 
+  // Nothing would ever free a place that was held for a field which doesn't use it.
+  claim every place, holder in @holders {
+    if holder is :field(name) { @fields.get(name) is some(field) and field.occupies(place) }
+  }
+
+  // A cleanup of any other column would erase data that isn't the package's.
+  claim every place, _ in @holders {
+    if place is :column(name) { @columns.has(name) }
+  }
+
   // The next version's number has never been used, as an overflow key or for a job.
   claim every place, _ in @holders {
     if place is :overflow(key) { key.number <= @version }

@@ -54,6 +54,28 @@ test "a saved layout that breaks a rule is refused" {
   expect json.decode<Layout>(saved.replace(sound, damaged)) fails json.Error { .. }
 }
 
+fn saved_with_holder(holder: Str) -> Text {
+  saved.replace(`"holders":[`, `"holders":[` + holder + ",")
+}
+
+test "a saved layout can't hold a place that no call could free" {
+  damaged = each(
+    saved.replace(`{"cleanup":6}`, `{"field":"gone"}`),
+    saved.replace(`{"cleanup":6}`, `{"field":"desk"}`),
+    saved_with_holder(`[{"overflow":"f1"},{"field":"size"}]`),
+  )
+  expect json.decode<Layout>(damaged) fails json.Error { .. }
+}
+
+test "a saved layout can't ask for a column to be cleared unless it's a spare one" {
+  sound = saved_with_holder(`[{"overflow":"f1"},{"cleanup":2}]`)
+  expect json.decode<Layout>(sound).cleanups().size == 2
+
+  // In SQL, I1 is the column that desk is in.
+  holder = each(`[{"column":"email"},{"cleanup":2}]`, `[{"column":"I1"},{"cleanup":2}]`)
+  expect json.decode<Layout>(saved_with_holder(holder)) fails json.Error { .. }
+}
+
 fn saved_with_column(name: Str) -> Text {
   saved.replace(
     `"columns":{`,
