@@ -22,4 +22,5 @@
 - While a field is moving, a write has to fit both its old and its new kind. It can be removed, but not changed or renamed.
 - A better place is a column in place of overflow, or a narrower column. A field that's no longer searchable keeps its indexed column until `improve` moves it, to overflow if need be.
 - Overflow keys are never reused. They get cleanups too, so that deleted values don't stay in the rows.
+- A layout's version is 0 to 2^53 - 1. At the last one, which only a damaged layout reaches, rows can still be read and written, but every change to the layout is refused, and `improve_all` starts no move.
 - Reading returns what the row holds, without checking it against the field's kind. Only writes are checked.

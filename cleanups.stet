@@ -8,9 +8,9 @@ pub data Cleanup is Json { tenant: Text, place: Place, since: Int }
 // Removes a field, even one that's moving. Its name can be used again at once, but its places have
 // to be cleared first.
 pub fn Layout.remove(edit self, name: Str) -> List<Cleanup> fails Problem {
-  claim succeeds == (old @fields).has(name)
+  claim succeeds == ((old @fields).has(name) and old @version < last_version)
   claim if fails { identical(self, old self) }
-  claim not @fields.has(name)
+  claim if succeeds { not @fields.has(name) }
   claim every other: Text {
     other == name or @fields.get(other) == (old @fields).get(other)
   }
@@ -20,7 +20,7 @@ pub fn Layout.remove(edit self, name: Str) -> List<Cleanup> fails Problem {
   }
 
   field = @field(name)
-  @version += 1
+  @advance_version()
   @fields.retain((other, _) => other != name)
   var cleanups: List<Cleanup> = [release(edit @holders, @tenant, field.place, @version)]
   if field.target is some(target) and target.place != field.place {
@@ -66,7 +66,7 @@ pub fn Layout.clear(self, edit row: Row, cleanup: Cleanup) fails Problem {
 
 // Takes the caller's word that none of the tenant's rows has a value in the place, and frees it.
 pub fn Layout.confirm_cleared(edit self, cleanup: Cleanup) fails Problem {
-  claim succeeds == (old self).is_waiting_for(cleanup)
+  claim succeeds == ((old self).is_waiting_for(cleanup) and old @version < last_version)
   claim if succeeds { @is_free(cleanup.place) } else { identical(self, old self) }
   claim identical(@fields, old @fields)
   claim every other: Cleanup {
@@ -74,6 +74,6 @@ pub fn Layout.confirm_cleared(edit self, cleanup: Cleanup) fails Problem {
   }
 
   if not @is_waiting_for(cleanup) { fail Problem.not_pending }
-  @version += 1
+  @advance_version()
   @holders.swap_remove(cleanup.place)
 }

@@ -3,7 +3,8 @@ part of sparecolumns
 
 // Starts a field's move to a better place, or returns none if no better one is free.
 pub fn Layout.improve(edit self, name: Str) -> Move? fails Problem {
-  claim succeeds == ((old @fields).get(name) is some(field) and field.target is none)
+  spec is_resting = (old @fields).get(name) is some(field) and field.target is none
+  claim if succeeds { is_resting } else { not is_resting or old @version == last_version }
   claim if fails or result is none { identical(self, old self) }
   claim if succeeds and result is some(move) {
     @is_running(move) and move.to.definition == (old @fields)[name].definition
@@ -30,6 +31,7 @@ pub fn Layout.improve_all(edit self) -> List<Move> {
 
   var moves = List<Move>()
   for name in names {
+    if @version == last_version { break }  // No move can start now.
     started = @improve(name) catch _ { panic("each name is of a field that isn't moving") }
     if started is some(move) { moves.push(move) }
   }

@@ -31,7 +31,7 @@ pub fn Layout.change(edit self, name: Str, definition: Definition) -> Move? fail
   can_stay =
     (is_wider or kind.includes(definition.kind)) and can_keep(@columns, field.place, definition)
   if can_stay and is_wider {
-    @version += 1
+    @advance_version()
     @fields[name].definition = definition
     return none
   }
@@ -47,14 +47,15 @@ fn Layout.resting_field(self, name: Str) -> Field fails Problem {
   field
 }
 
-fn Layout.start_move(edit self, name: Str, definition: Definition, place: Place) -> Move {
+fn Layout.start_move(edit self, name: Str, definition: Definition, place: Place) -> Move
+    fails Problem {
   proved require @fields.get(name) is some(field) and field.target is none
   proved require can_keep(@columns, place, definition)
   proved require if place is :overflow(key) { key.number <= @version + 1 }
   proved require @is_free(place)
     or (place == @fields[name].place and @fields[name].definition.kind.includes(definition.kind))
 
-  @version += 1
+  @advance_version()
   target = Target { definition, place, since: @version }
   @holders[place] = :field(name)
   @fields[name].target = target
@@ -97,7 +98,7 @@ pub spec fn Target.can_take(self, value: Value?) -> Bool {
 // Takes the caller's word that all of the tenant's rows have been copied, and switches the field to
 // its new place and definition. Returns the cleanup of the old place, if it left one.
 pub fn Layout.finish_move(edit self, move: Move) -> List<Cleanup> fails Problem {
-  claim succeeds == (old self).is_running(move)
+  claim succeeds == ((old self).is_running(move) and old @version < last_version)
   claim if fails { identical(self, old self) }
   claim if succeeds {
     @fields.get(move.field) == Field { definition: move.to.definition, place: move.to.place }
@@ -108,7 +109,7 @@ pub fn Layout.finish_move(edit self, move: Move) -> List<Cleanup> fails Problem 
   }
 
   if not @is_running(move) { fail Problem.not_pending }
-  @version += 1
+  @advance_version()
   @fields[move.field] = Field { definition: move.to.definition, place: move.to.place }
   if move.from == move.to.place { return [] }
   [release(edit @holders, @tenant, move.from, @version)]
@@ -116,7 +117,7 @@ pub fn Layout.finish_move(edit self, move: Move) -> List<Cleanup> fails Problem 
 
 // Leaves the field as it was before the move. Returns the cleanup of the copies, if there are any.
 pub fn Layout.cancel_move(edit self, move: Move) -> List<Cleanup> fails Problem {
-  claim succeeds == (old self).is_running(move)
+  claim succeeds == ((old self).is_running(move) and old @version < last_version)
   claim if fails { identical(self, old self) }
   claim if succeeds {
     @fields.get(move.field) == Field { ..(old @fields)[move.field], target: none }
@@ -127,7 +128,7 @@ pub fn Layout.cancel_move(edit self, move: Move) -> List<Cleanup> fails Problem 
   }
 
   if not @is_running(move) { fail Problem.not_pending }
-  @version += 1
+  @advance_version()
   @fields[move.field].target = none
   if move.from == move.to.place { return [] }
   [release(edit @holders, @tenant, move.to.place, @version)]

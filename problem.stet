@@ -11,6 +11,7 @@ pub type Problem =
   | moving(Text)
   | cannot_convert(Text)
   | not_pending
+  | out_of_versions
 
 Problem is Shown {
   fn text(self) -> Text {
@@ -24,6 +25,7 @@ Problem is Shown {
       :moving(name) => "{name} is moving, and that move has to be finished or canceled first"
       :cannot_convert(name) => "the value for {name} can't be kept exactly in the field's new kind"
       :not_pending => "that job has already ended, or belongs to another tenant"
+      :out_of_versions => "the layout's version can go no higher, so it was probably damaged"
     }
   }
 }

@@ -38,6 +38,10 @@ pub spec fn Field.occupies(self, place: Place) -> Bool {
 // Why a place isn't free: the named field uses it, or it has waited for a cleanup since a version.
 type Holder = field(Text) | cleanup(Int)
 
+// The largest number that every JSON reader keeps exactly. At a million changes a second, a layout
+// would take 285 years to get there, so only a damaged one ever does.
+pub const last_version = (1 << 53) - 1
+
 pub type Layout {
   pub readonly tenant: Text,
   // Goes up with each change.
@@ -47,6 +51,8 @@ pub type Layout {
   pub readonly fields: Map<Text, Field>,
   holders: Map<Place, Holder>,
 }
+  claim 0 <= @version <= last_version
+
   claim every name, column in @columns { column.name == name }
 
   // SQL ignores case, so two such names would be one column with two fields in it.
@@ -155,6 +161,7 @@ pub fn Layout.new(tenant: Str, columns: [Column]) -> Layout fails Problem {
 
   var layout = Layout { tenant, version: 0, columns: Map(), fields: Map(), holders: Map() }
   for at, column in columns {
+    invariant layout.version == at
     invariant every i in 0..at { layout.columns.get(columns[i].name) == columns[i] }
     invariant every _, added in layout.columns { columns[..at].has(added) }
     invariant columns[..at].all_distinct(added => added.name.lower_ascii())
@@ -165,9 +172,17 @@ pub fn Layout.new(tenant: Str, columns: [Column]) -> Layout fails Problem {
   layout
 }
 
+// Each change starts with this, so that nothing has been edited if it's refused.
+fn Layout.advance_version(edit self) fails Problem {
+  if @version == last_version { fail Problem.out_of_versions }
+  @version += 1
+}
+
 // Offers one more column, after the table has grown. The tenant's rows must have nothing in it.
 pub fn Layout.add_column(edit self, column: Column) fails Problem {
-  claim fails == any name, _ in old @columns { name.lower_ascii() == column.name.lower_ascii() }
+  claim fails
+    == (old @version == last_version
+      or any name, _ in old @columns { name.lower_ascii() == column.name.lower_ascii() })
   claim if succeeds { @columns.get(column.name) == column } else { identical(self, old self) }
   claim every other: Text {
     other == column.name or @columns.get(other) == (old @columns).get(other)
@@ -179,13 +194,16 @@ pub fn Layout.add_column(edit self, column: Column) fails Problem {
     fail Problem.duplicate_column(column.name)
   }
 
-  @version += 1
+  @advance_version()
   @columns[column.name] = column
 }
 
 // Adds a field, and returns the place that it was given.
 pub fn Layout.add(edit self, name: Str, definition: Definition) -> Place fails Problem {
-  claim fails == ((old @fields).has(name) or (old self).best_place(definition) is none)
+  claim fails
+    == ((old @fields).has(name)
+      or (old self).best_place(definition) is none
+      or old @version == last_version)
   claim if succeeds { (old self).best_place(definition) == result }
   claim if fails { identical(self, old self) }
   claim if succeeds {
@@ -198,7 +216,7 @@ pub fn Layout.add(edit self, name: Str, definition: Definition) -> Place fails P
 
   if @fields.has(name) { fail Problem.duplicate_field(name) }
   place = @best_place(definition) else fail Problem.no_indexed_column(name)
-  @version += 1
+  @advance_version()
   @holders[place] = :field(name)
   @fields[name] = Field { definition, place }
   place
@@ -209,7 +227,7 @@ pub fn Layout.rename(edit self, name: Str, new_name: Str) fails Problem {
   claim succeeds
     == ((old @fields).get(name) is some(field)
       and field.target is none
-      and (new_name == name or not (old @fields).has(new_name)))
+      and (new_name == name or (not (old @fields).has(new_name) and old @version < last_version)))
   claim if fails { identical(self, old self) }
   claim if succeeds {
     every other: Text {
@@ -227,7 +245,7 @@ pub fn Layout.rename(edit self, name: Str, new_name: Str) fails Problem {
   place = @resting_field(name).place
   if new_name == name { return }
   if @fields.has(new_name) { fail Problem.duplicate_field(new_name) }
-  @version += 1
+  @advance_version()
   @holders[place] = :field(new_name)
   @fields = with_key_renamed(@fields, name, new_name)
 }

@@ -1,5 +1,5 @@
 import json
-import sparecolumns { Cleanup, Column, Layout, Move, OverflowKey, Value }
+import sparecolumns { Cleanup, Column, Layout, Move, OverflowKey, Record, Value, last_version }
 import ./helpers { plain, searchable }
 
 // It has a column that's waiting to be cleared, a searchable field and a field that's moving.
@@ -86,6 +86,37 @@ fn saved_with_column(name: Str) -> Text {
 test "a saved layout can't have two columns that SQL would take for one" {
   expect json.decode<Layout>(saved_with_column("T2")).columns.keys() == ["T2", "i1", "t1"]
   expect json.decode<Layout>(saved_with_column(each("t1", "T1"))) fails json.Error { .. }
+}
+
+fn saved_at(version: Int) -> Text { saved.replace(`"version":7`, `"version":` + "{version}") }
+
+test "a saved layout's version has to be one that changes could reach" {
+  version = each(-1, Int.min_value(), last_version + 1, Int.max_value())
+  empty = json.encode(Layout.new("acme", [])).replace(`"version":0`, `"version":` + "{version}")
+  expect json.decode<Layout>(empty) fails json.Error { .. }
+}
+
+test "a layout at the last version can be saved and read, and refuses every change" {
+  var layout = json.decode<Layout>(saved_at(last_version - 2))
+  _ = layout.add("due", plain(:date))
+  layout.add_column(Column { name: "d1", kind: :date })
+  before = json.encode(layout)
+  layout = json.decode<Layout>(before)
+
+  expect layout.add_column(Column { name: "d2", kind: :date }) fails :out_of_versions
+  expect layout.add("new", plain(:date)) fails :out_of_versions
+  expect layout.rename("desk", "seat") fails :out_of_versions
+  expect layout.change("desk", plain(each(:integer, :date))) fails :out_of_versions
+  expect layout.improve("due") fails :out_of_versions
+  expect layout.improve_all().is_empty()
+  expect layout.remove("desk") fails :out_of_versions
+  expect layout.finish_move(layout.moves()[0]) fails :out_of_versions
+  expect layout.cancel_move(layout.moves()[0]) fails :out_of_versions
+  expect layout.confirm_cleared(layout.cleanups()[0]) fails :out_of_versions
+  expect json.encode(layout) == before
+
+  record: Record = Map.of_pairs([("desk", Value.integer(4))])
+  expect layout.to_record(layout.to_row(record)) == record
 }
 
 test "jobs can be sent through a queue" {
