@@ -12,6 +12,14 @@ pub data Move is Json { tenant: Text, field: Text, from: Place, to: Target }
 // Gives a field a new definition. Returns none if that's done already, and otherwise the move that
 // will do it.
 pub fn Layout.change(edit self, name: Str, definition: Definition) -> Move? fails Problem {
+  // Only a searchable field is ever refused for want of a place.
+  claim succeeds
+    == ((old @fields).get(name) is some(field)
+      and field.target is none
+      and old @version < last_version
+      and (not definition.is_searchable
+        or (old self).may_stay(field, definition)
+        or (old self).has_column_for(definition)))
   claim if fails { identical(self, old self) }
   claim every other: Text {
     other == name or @fields.get(other) == (old @fields).get(other)
@@ -22,6 +30,24 @@ pub fn Layout.change(edit self, name: Str, definition: Definition) -> Move? fail
       @is_running(move) and move.field == name and move.to.definition == definition
     } else {
       @fields.get(name) is some(field) and field.definition == definition
+    }
+  }
+
+  // A field that may stay does, and then needs a move only to check that its values are short
+  // enough. Any other goes where a new field would.
+  claim if succeeds and (old @fields).get(name) is some(before) {
+    stays = (old self).may_stay(before, definition)
+    if result is some(move) {
+      @fields.get(name) == Field { ..before, target: move.to }
+        and if stays {
+          move.to.place == before.place and not definition.kind.includes(before.definition.kind)
+        } else {
+          move.to.place == (old self).best_place(definition)
+        }
+    } else {
+      @fields.get(name) == Field { ..before, definition }
+        and stays
+        and definition.kind.includes(before.definition.kind)
     }
   }
 
@@ -39,6 +65,18 @@ pub fn Layout.change(edit self, name: Str, definition: Definition) -> Move? fail
   if can_stay { return @start_move(name, definition, field.place) }
   place = @best_place(definition) else fail Problem.no_indexed_column(name)
   @start_move(name, definition, place)
+}
+
+// Says whether a field's values would keep their form, and its place suits the new definition.
+pub spec fn Layout.may_stay(self, field: Field, definition: Definition) -> Bool {
+  (from, to) = (field.definition.kind, definition.kind)
+  if from != to and not (from is :text(_) | :long_text and to is :text(_) | :long_text) {
+    return false
+  }
+
+  :column(name) = field.place else return not definition.is_searchable
+  column = @columns.get(name) else return false
+  column.kind.includes(to) and (column.is_indexed or not definition.is_searchable)
 }
 
 fn Layout.resting_field(self, name: Str) -> Field fails Problem {

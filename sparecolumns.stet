@@ -278,14 +278,31 @@ pub fn Layout.is_free(self, place: Place) -> Bool { not @holders.has(place) }
 pub fn Layout.best_place(self, definition: Definition) -> Place? {
   claim if result is some(place) { @is_free(place) and can_keep(@columns, place, definition) }
   claim if result is some(:overflow(key)) { key.number == @version + 1 }
-  claim if result is none { definition.is_searchable }
+  claim (result is none) == (definition.is_searchable and not @has_column_for(definition))
 
   // Overflow and refusal are last resorts.
-  claim (result is some(:column(_)))
-    == any _, column in @columns { @is_available(column, definition) }
+  claim (result is some(:column(_))) == @has_column_for(definition)
+
+  // A column is one that the field may be given, and none of those is narrower.
+  claim if result is some(:column(name)) {
+    @may_give(@columns[name], definition) and every _, rival in @columns {
+      if @may_give(rival, definition) { rival.kind.includes(@columns[name].kind) }
+    }
+  }
 
   if @best_column(definition) is some(column) { return :column(column.name) }
   if definition.is_searchable { none } else { :overflow(OverflowKey { number: @version + 1 }) }
+}
+
+// The claims use this in place of `is_available`, so that a slip in that one can't change both.
+pub spec fn Layout.may_give(self, column: Column, definition: Definition) -> Bool {
+  @is_free(:column(column.name))
+    and column.kind.includes(definition.kind)
+    and if definition.is_searchable { column.is_indexed } else { not column.is_indexed }
+}
+
+pub spec fn Layout.has_column_for(self, definition: Definition) -> Bool {
+  any _, column in @columns { @may_give(column, definition) }
 }
 
 // Returns the narrowest available column, and the first of those if there's a tie.

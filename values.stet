@@ -33,6 +33,11 @@ pub fn Kind.includes(self, other: Kind) -> Bool {
     }
   }
 
+  claim if self == other { result }
+  claim if other is :text(_) and self is :long_text { result }
+  claim if other is :text(length) and self is :text(limit) { result == (length <= limit) }
+  claim if other is :long_text { result == (self is :long_text) }
+
   match other {
     :text(length) => self is :long_text or (self is :text(limit) and length <= limit)
     :long_text | :integer | :decimal | :boolean | :date => self == other

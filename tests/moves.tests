@@ -1,4 +1,4 @@
-import sparecolumns { Definition, Layout, Move, Row, Value }
+import sparecolumns { Column, Definition, Kind, Layout, Move, Row, Value }
 import ./helpers { empty_layout, plain, searchable }
 
 fn layout_with_size(definition: Definition) -> Layout {
@@ -77,6 +77,23 @@ test "a field is shortened where it is, once its values have been checked" {
   layout.set(edit row, "size", :text("L"))
   cleanups = if each(true, false) { layout.finish_move(move) } else { layout.cancel_move(move) }
   expect cleanups.is_empty() and layout.get(row, "size") == :text("L")
+}
+
+test "a field in overflow is shortened where it is, even if a column is free" {
+  var layout = Layout.new("acme", [])
+  place = layout.add("size", plain(each(:text(10), :long_text)))
+  if each(true, false) { layout.add_column(Column { name: "short", kind: :text(5) }) }
+  move = start(edit layout, plain(:text(2)))
+  expect move.from == place and move.to.place == place
+  expect layout.finish_move(move).is_empty()
+}
+
+test "a field that isn't searchable can take any kind, in overflow if need be" {
+  var layout = Layout.new("acme", [Column { name: "short", kind: :text(10) }])
+  _ = layout.add("size", plain(:text(10)))
+  kind: Kind = each(:text(11), :long_text, :integer, :decimal, :boolean, :date)
+  move = start(edit layout, plain(kind))
+  expect move.from == :column("short") and move.to.place is :overflow(_)
 }
 
 test "a field isn't searchable until it has left overflow" {
