@@ -5,6 +5,8 @@
 
 pub module
 
+must not panic
+
 part cleanups, improving, moves, records
 
 import json { Json }
