@@ -19,6 +19,13 @@ pub fn Layout.remove(edit self, name: Str) -> List<Cleanup> fails Problem {
     every cleanup in result { @is_waiting_for(cleanup) }
   }
 
+  // There's a cleanup for each place that the field used, and for no other.
+  claim if succeeds {
+    every place: Place {
+      (old @fields)[name].occupies(place) == any cleanup in result { cleanup.place == place }
+    }
+  }
+
   field = @field(name)
   @advance_version()
   @fields.retain((other, _) => other != name)
@@ -41,6 +48,15 @@ fn release(edit holders: Map<Place, Holder>, tenant: Str, place: Place, since: I
 
 // Lists the cleanups that haven't been confirmed, so that they can be resumed after a restart.
 pub fn Layout.cleanups(self) -> List<Cleanup> {
+  claim every cleanup: Cleanup { result.has(cleanup) == @is_waiting_for(cleanup) }
+
+  // No place is lost: if it isn't free and no field uses it, there's a job that will free it.
+  claim every place: Place {
+    @is_free(place)
+      or (any _, field in @fields { field.occupies(place) })
+      or any cleanup in result { cleanup.place == place }
+  }
+
   @holders.filter_map((place, holder) => {
     :cleanup(since) = holder else return none
     Cleanup { tenant: @tenant, place, since }
@@ -48,6 +64,17 @@ pub fn Layout.cleanups(self) -> List<Cleanup> {
 }
 
 pub fn Layout.is_waiting_for(self, cleanup: Cleanup) -> Bool {
+  // The other claims rely on this function.
+  claim if result { cleanup.tenant == @tenant and not @is_free(cleanup.place) }
+  claim if result {
+    every _, field in @fields { not field.occupies(cleanup.place) }
+  }
+
+  claim result
+    == (cleanup.tenant == @tenant and any place, holder in @holders {
+      place == cleanup.place and holder == :cleanup(cleanup.since)
+    })
+
   cleanup.tenant == @tenant and @holders.get(cleanup.place) == :cleanup(cleanup.since)
 }
 

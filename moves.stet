@@ -102,12 +102,22 @@ fn Layout.start_move(edit self, name: Str, definition: Definition, place: Place)
 
 // Lists the moves that haven't ended, so that they can be resumed after a restart.
 pub fn Layout.moves(self) -> List<Move> {
+  claim every move: Move { result.has(move) == @is_running(move) }
+
   @fields.filter_map((name, field) => {
     Move { tenant: @tenant, field: name, from: field.place, to: try field.target }
   })
 }
 
 pub fn Layout.is_running(self, move: Move) -> Bool {
+  // The other claims rely on this function. Two tenants with the same history have moves that
+  // differ only in the tenant.
+  claim if result { move.tenant == @tenant }
+  claim result == any name, field in @fields {
+    field.target is some(to)
+      and move == Move { tenant: @tenant, field: name, from: field.place, to }
+  }
+
   field = @fields.get(move.field) else return false
   move.tenant == @tenant and field.place == move.from and field.target == move.to
 }
@@ -142,6 +152,7 @@ pub fn Layout.finish_move(edit self, move: Move) -> List<Cleanup> fails Problem 
     @fields.get(move.field) == Field { definition: move.to.definition, place: move.to.place }
   }
 
+  claim if succeeds { @cleans_up(result, move.from, kept: move.to.place) }
   claim every other: Text {
     other == move.field or @fields.get(other) == (old @fields).get(other)
   }
@@ -161,6 +172,7 @@ pub fn Layout.cancel_move(edit self, move: Move) -> List<Cleanup> fails Problem 
     @fields.get(move.field) == Field { ..(old @fields)[move.field], target: none }
   }
 
+  claim if succeeds { @cleans_up(result, move.to.place, kept: move.from) }
   claim every other: Text {
     other == move.field or @fields.get(other) == (old @fields).get(other)
   }
@@ -170,4 +182,10 @@ pub fn Layout.cancel_move(edit self, move: Move) -> List<Cleanup> fails Problem 
   @fields[move.field].target = none
   if move.from == move.to.place { return [] }
   [release(edit @holders, @tenant, move.to.place, @version)]
+}
+
+// Says whether these are the pending cleanups for a move that has left one of its places.
+pub spec fn Layout.cleans_up(self, cleanups: [Cleanup], left: Place, kept: Place) -> Bool {
+  if left == kept { return cleanups.size == 0 }
+  cleanups.size == 1 and cleanups[0].place == left and @is_waiting_for(cleanups[0])
 }

@@ -53,5 +53,6 @@ test "one tenant's cleanup does nothing to another tenant" {
   expect acme.clear(edit row, cleanup) fails :wrong_tenant("globex")
 
   _ = globex.remove("a")
+  expect globex.clear(edit row, cleanup) fails :not_pending
   expect globex.confirm_cleared(cleanup) fails :not_pending
 }

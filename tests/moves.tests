@@ -123,3 +123,20 @@ test "a canceled move's job can't finish a later move to the same column" {
   expect layout.finish_move(first) fails :not_pending
   expect layout.cancel_move(first) fails :not_pending
 }
+
+test "one tenant's move does nothing to another tenant with the same history" {
+  var acme = layout_with_size(plain(:text(10)))
+  var globex = Layout.new("globex", helpers.spare_columns)
+  _ = globex.add("size", plain(:text(10)))
+  var row = row_with_size(globex, :text("1"))
+  theirs = start(edit acme, plain(:integer))
+  own = start(edit globex, plain(:integer))
+  expect own == Move { ..theirs, tenant: "globex" }
+
+  expect not globex.is_running(theirs)
+  expect acme.copy_value(edit row, theirs) fails :wrong_tenant("globex")
+  expect globex.copy_value(edit row, theirs) fails :not_pending
+  expect globex.finish_move(theirs) fails :not_pending
+  expect globex.cancel_move(theirs) fails :not_pending
+  expect globex.moves() == [own] and globex.get(row, "size") == :text("1")
+}
