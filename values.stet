@@ -50,9 +50,30 @@ pub fn Value.convert(self, kind: Kind) -> Value? {
   claim if result is some(converted) { kind.accepts(converted) }
   claim if kind.accepts(self) { result == self }
 
+  // The result is the value of that kind which is written just as this one is, if there is one.
+  claim if self is not :decimal(_) and kind is not :decimal {
+    every other: Value {
+      (result == other) == (kind.accepts(other) and other.written() == @written())
+    }
+  }
+
+  // std claims nothing about `without_trailing_zeros`, so the rest of a decimal's rule is tested.
+  claim if self is :text(text) and result is some(:decimal(number)) { Number.read(text) == number }
+
   if kind.accepts(self) { return self }
   converted = try kind.parse(@spelling())
   if kind.accepts(converted) { converted } else { none }
+}
+
+// A value's exact bytes as text. It's separate from `spelling`, so that one slip can't change both.
+pub spec fn Value.written(self) -> [u8] {
+  match self {
+    :text(text) => text.bytes
+    :integer(number) => signed_decimal(number)
+    :decimal(number) => fixed_point_text(number.units, 6)
+    :boolean(is_set) => if is_set { "true".bytes } else { "false".bytes }
+    :date(date) => time.date_text(date)
+  }
 }
 
 pub Value is Shown {

@@ -52,6 +52,74 @@ test "text that would lose something as a number isn't converted" {
   expect Value.text(text).convert(each(:integer, :decimal)) is none
 }
 
+test "only a boolean's or a date's own spelling converts to one" {
+  text = each("", "TRUE", "False", "true ", "t", "0", "2027-01-08T09:30", "2027-01-08 ", "2027-1-8")
+  expect Value.text(text).convert(each(:boolean, :date)) is none
+}
+
+test "a decimal never becomes a boolean or a date, or comes from one" (
+  number: Number,
+  day: time.Date,
+) {
+  sample: Number = each(number, 0.0, 1.0, 20270108.0)
+  expect Value.decimal(sample).convert(each(:boolean, :date)) is none
+  expect each(Value.boolean(true), :boolean(false), :date(day)).convert(:decimal) is none
+}
+
+// The millionths that a text spells, worked out a digit at a time. It's only for short texts.
+fn plain_units(text: Str) -> Int? {
+  (whole, point) = text.trim_prefix("-").cut('.')
+  fraction = point else "0"
+  if whole.is_empty() or fraction.is_empty() { return none }
+  if whole != "0" and whole.starts_with("0") { return none }
+
+  var units = 0, worth = 1_000_000
+  for digit in whole.bytes { units = units * 10 + Int(try digit.to_digit(10)) * worth }
+  for digit in fraction.bytes {
+    worth /= 10
+    if worth == 0 and digit != '0' { return none }
+    units += Int(try digit.to_digit(10)) * worth
+  }
+
+  if not text.starts_with("-") { units } else if units > 0 { -units } else { none }
+}
+
+test "a text becomes a decimal only if it plainly spells one" {
+  var texts: List<Text> = [""]
+  for _ in 0..5 {
+    texts = texts.flat_map(start => ["0", "5", ".", "-", "+", "e", " "].map(end => "{start}{end}"))
+    for text in texts {
+      for spelled in [text, "1.0000{text}"] {
+        expected = plain_units(spelled).map(units => Value.decimal(Number.units(units)))
+        expect (spelled, Value.text(spelled).convert(:decimal)) == (spelled, expected)
+      }
+    }
+  }
+}
+
+test "a decimal becomes its shortest exact text, or nothing" (number: Number) {
+  (whole, part) = (i128(number.units).abs() / 1_000_000, (number.units % 1_000_000).abs())
+  var text = "{if number.units < 0 { "-" } else { "" }}{whole}.{part.zero_pad(6)}"
+  while text.ends_with("0") { _ = text.pop() }
+  if text.ends_with(".") { _ = text.pop() }
+
+  expect Value.decimal(number).convert(:long_text) == :text(text)
+  for limit in 1..=22 {
+    expected: Value? = if limit >= text.size { :text(text) } else { none }
+    expect Value.decimal(number).convert(:text(limit)) == expected
+  }
+}
+
+test "the largest numbers convert, and the next ones don't" {
+  expect Value.text("9223372036854.775807").convert(:decimal)
+    == :decimal(Number.units(Int.max_value()))
+  expect Value.text("-9223372036854.775808").convert(:decimal)
+    == :decimal(Number.units(Int.min_value()))
+  expect Value.text(each("9223372036854.775808", "-9223372036854.775809")).convert(:decimal) is none
+  expect Value.integer(9_223_372_036_854).convert(:decimal) == :decimal(9_223_372_036_854.0)
+  expect Value.integer(9_223_372_036_855).convert(:decimal) is none
+}
+
 test "every value survives a trip through text" (value: Value) {
   kinds: List<Kind> = [:long_text, :integer, :decimal, :boolean, :date]
   for kind in kinds.filter(kind => kind.accepts(value)) {
