@@ -9,7 +9,7 @@ pub type History {
   layout: Layout,
   row: Row,
   expected: Record,
-  // The jobs that have been run on this row. The caller's part is to confirm only these.
+  // The jobs that have covered this row. The caller's part is to confirm only these.
   copied: Set<Move>,
   cleared: Set<Cleanup>,
 }
@@ -43,10 +43,12 @@ spec fn is_copied(row: Row, move: Move) -> Bool {
     and row.at(move.to.place) == value.convert(move.to.definition.kind)
 }
 
-// Starts from an empty row, which may be inserted at any time.
+// Starts from an empty row, which may be inserted at any time. The jobs that are under way may have
+// gone past it, so they count as having been run on it.
 pub fn History.new(take layout: Layout) -> History {
   row = Row { tenant: layout.tenant }
-  History { layout, row, expected: Record(), copied: Set(), cleared: Set() }
+  (copied, cleared) = (Set.of(layout.moves()), Set.of(layout.cleanups()))
+  History { layout, row, expected: Record(), copied, cleared }
 }
 
 pub fn History.read(self) -> Record {
@@ -139,5 +141,14 @@ pub proof fn columns_hold_their_values(layout: Layout, name: Text, column: Text,
       and target.place == :column(column)
       and target.definition.kind.accepts(value) {
     layout.columns[column].kind.accepts(value)
+  }
+}
+
+// SQL ignores case in a column's name.
+pub proof fn no_sql_column_is_shared(layout: Layout, a: Text, b: Text, x: Text, y: Text) {
+  require a != b, layout.fields.has(a), layout.fields.has(b)
+
+  claim if layout.fields[a].occupies(:column(x)) and layout.fields[b].occupies(:column(y)) {
+    not x.equals_no_case_ascii(y)
   }
 }
