@@ -3,6 +3,7 @@
 // A History follows one row through any series of calls, beside the record that its user would
 // expect to read. Each method makes the real call, and has to keep the claims below. No call looks
 // at more than one row, so what holds for this row holds for all of them.
+import json
 import ./sparecolumns { Cleanup, Column, Definition, Layout, Move, Place, Record, Row, Value }
 
 pub type History {
@@ -151,4 +152,16 @@ pub proof fn no_sql_column_is_shared(layout: Layout, a: Text, b: Text, x: Text, 
   claim if layout.fields[a].occupies(:column(x)) and layout.fields[b].occupies(:column(y)) {
     not x.equals_no_case_ascii(y)
   }
+}
+
+// Whatever is written as JSON reads back. So the reader never refuses a layout that calls built.
+
+pub proof fn layouts_read_back(layout: Layout) {
+  claim json.is_copy(json.try_decode<Layout>(json.encode(layout)), layout)
+}
+
+pub proof fn jobs_and_rows_read_back(move: Move, cleanup: Cleanup, row: Row) {
+  claim json.try_decode<Move>(json.encode(move)) == move
+  claim json.try_decode<Cleanup>(json.encode(cleanup)) == cleanup
+  claim json.try_decode<Row>(json.encode(row)) == row
 }

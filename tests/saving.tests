@@ -126,6 +126,15 @@ test "jobs can be sent through a queue" {
   expect layout.field("size").definition.kind == :decimal
 }
 
+// A queue may hold these while the package is upgraded.
+test "jobs keep their JSON form" {
+  cleanup = `{"tenant":"acme","place":{"column":"t1"},"since":6}`
+  move = `{"tenant":"acme","field":"size","from":{"overflow":"f5"},"to":{"definition":`
+    + `{"kind":"decimal","is_searchable":false},"place":{"overflow":"f7"},"since":7}}`
+  expect json.encode(busy_layout().cleanups()[0]) == cleanup
+  expect json.encode(busy_layout().moves()[0]) == move
+}
+
 test "an overflow map is a JSON object" {
   row = busy_layout().to_row(Map.of_pairs([("size", :text("1.5"))]))
   expect json.encode(row.overflow) == `{"f7":{"decimal":1.500000},"f5":{"text":"1.5"}}`
