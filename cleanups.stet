@@ -85,6 +85,9 @@ pub fn Layout.clear(self, edit row: Row, cleanup: Cleanup) fails Problem {
 
   // No live value is ever erased.
   claim every name: Text { @value_in(row, name) == @value_in(old row, name) }
+  claim every place: Place {
+    place == cleanup.place or row.at(place) == (old row).at(place)
+  }
 
   @check_tenant(row)
   if not @is_waiting_for(cleanup) { fail Problem.not_pending }

@@ -128,6 +128,9 @@ pub fn Layout.copy_value(self, edit row: Row, move: Move) fails Problem {
   claim succeeds
     == (row.tenant == @tenant and @is_running(move) and move.to.can_take(old row.at(move.from)))
   claim if fails { identical(row, old row) }
+  claim every place: Place {
+    place == move.to.place or row.at(place) == (old row).at(place)
+  }
 
   @check_tenant(row)
   if not @is_running(move) { fail Problem.not_pending }

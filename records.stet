@@ -24,6 +24,12 @@ pub fn Layout.set(self, edit row: Row, name: Str, value: Value?) fails Problem {
     other == name or @value_in(row, other) == @value_in(old row, other)
   }
 
+  claim if succeeds {
+    every place: Place {
+      @fields[name].occupies(place) or row.at(place) == (old row).at(place)
+    }
+  }
+
   @check_tenant(row)
   field = @field(name)
   if value is some(given) and not field.definition.kind.accepts(given) {
