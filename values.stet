@@ -15,6 +15,15 @@ pub type Value = text(Text) | integer(Int) | decimal(Number) | boolean(Bool) | d
 pub Value is Json { is_saved = true }
 
 pub fn Kind.accepts(self, value: Value) -> Bool {
+  // The other claims rely on this function. No value is refused but for its kind or its length.
+  claim result == match value {
+    :text(text) => self is :long_text or (self is :text(limit) and text.char_count() <= limit)
+    :integer(_) => self is :integer
+    :decimal(_) => self is :decimal
+    :boolean(_) => self is :boolean
+    :date(_) => self is :date
+  }
+
   match self {
     :text(limit) => value is :text(text) and text.char_count() <= limit
     :long_text => value is :text(_)

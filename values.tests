@@ -5,6 +5,13 @@ test "a text's length is counted in characters" {
   expect Kind.long_text.accepts(:text("a".repeat(100_000)))
 }
 
+test "a text fits up to its limit, and no further" {
+  limit = each(1, 10, 255, 256, 65_535)
+  letter = each("a", "😀")
+  expect Kind.text(limit).accepts(:text(letter.repeat(limit)))
+  expect not Kind.text(limit).accepts(:text(letter.repeat(limit + 1)))
+}
+
 test "a value belongs to one kind" {
   kinds: List<Kind> = [:long_text, :integer, :decimal, :boolean, :date]
   day = time.Date { year: 2027, month: 1, day: 8 }

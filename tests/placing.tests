@@ -1,4 +1,4 @@
-import sparecolumns { Column, Layout }
+import sparecolumns { Column, Definition, Kind, Layout, Problem }
 import ./helpers { empty_layout, plain, searchable }
 
 test "a field gets the narrowest free column that fits, and then overflow" {
@@ -41,10 +41,32 @@ test "a field's name can't be used twice" {
   expect layout.add("a", plain(:date)) fails :duplicate_field("a")
 }
 
+test "names that differ in case are different fields" {
+  var layout = empty_layout()
+  expect layout.add("size", plain(:integer)) != layout.add("Size", plain(:integer))
+  expect layout.field("SIZE") fails :unknown_field("SIZE")
+}
+
+test "equal columns are used in the order that they were listed" (kind: Kind, is_indexed: Bool) {
+  names: List<Text> = ["m", "z", "a"]
+  var layout = Layout.new("acme", names.map(name => Column { name, kind, is_indexed }))
+  for name in names {
+    expect layout.add(name, Definition { kind, is_searchable: is_indexed }) == :column(name)
+  }
+}
+
+test "the other fields keep their order when one is removed or moved" {
+  var layout = empty_layout()
+  for name in ["d", "c", "b", "a"] { _ = layout.add(name, plain(:integer)) }
+  _ = layout.remove("d")
+  _ = layout.finish_move(layout.change("c", plain(:date)) else panic("that change needs a move"))
+  expect layout.fields.keys() == ["c", "b", "a"]
+}
+
 test "a column can't be listed twice, even in another case" {
   name = each("day", "DAY")
   columns = [Column { name: "day", kind: :date }, Column { name, kind: :date }]
-  expect Layout.new("acme", columns) fails :duplicate_column(_)
+  expect Layout.new("acme", columns) fails Problem.duplicate_column(name)
 }
 
 test "a column that's added later can be used" {

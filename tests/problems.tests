@@ -1,7 +1,23 @@
+import sparecolumns { Problem }
 import ./helpers { empty_layout, searchable }
 
 test "a refusal says which field is at fault, and why" {
   var layout = empty_layout(), message = ""
   _ = layout.add("due", searchable(:date)) catch problem { message = "{problem}" }
   expect message == "due is searchable, and no indexed column that fits it is free"
+}
+
+test "each problem has its own message" {
+  (problem, message) = each(
+    (Problem.duplicate_column("t1"), "there is already a column named t1"),
+    (:duplicate_field("size"), "there is already a field named size"),
+    (:unknown_field("size"), "there is no field named size"),
+    (:does_not_fit("size"), "the value for size is of the wrong kind, or too long"),
+    (:wrong_tenant("globex"), "the row belongs to another tenant, globex"),
+    (:moving("size"), "size is moving, and that move has to be finished or canceled first"),
+    (:cannot_convert("size"), "the value for size can't be kept exactly in the field's new kind"),
+    (:not_pending, "that job has already ended, or belongs to another tenant"),
+    (:out_of_versions, "the layout's version can go no higher, so it was probably damaged"),
+  )
+  expect "{problem}" == message
 }
