@@ -10,15 +10,18 @@
 3. A record reads as it was written at every stage of a move, and in its new type once the move is finished.
 4. A searchable field is never in overflow.
 5. A field's column can hold every value that the field accepts.
-6. A freed column waits until its own clearing is confirmed. A late or repeated job never frees or erases anything else.
-7. A call that is refused changes nothing.
+6. A freed column waits until its own clearing is confirmed. A late or repeated job, or another tenant's, never frees or erases anything else.
+7. A call that is refused changes nothing, and no call panics.
+8. A conversion never changes a value's meaning.
+9. No column is lost: each is free, used by a field, or has a cleanup listed.
+10. A saved layout that shares a place, misplaces a field or loses a column is refused when it's read.
 
 ## Other rules
 - A text's length is counted in Unicode code points.
 - Field names are compared exactly. Two columns can't have names that differ only in ASCII case.
 - Fields stay in the order that they were added. Among equal columns, the first that was listed is used.
-- A value converts by its spelling: 12 and "12", 12 and 12.0, true and "true", and a date and "2027-01-08". Text such as "007", "+44" or "" isn't a number, and 1 isn't a boolean.
-- Lengthening a field or changing whether it's searchable takes effect at once if its place allows it. Shortening one is a move that stays in place and checks the values.
+- A value converts by its spelling: 12 and "12", 12 and 12.0, true and "true", and a date and "2027-01-08". Text such as "007", "+44" or "" isn't a number, 1 and "TRUE" aren't booleans, and "2027-01-08T09:30" isn't a date.
+- Lengthening a field or changing whether it's searchable takes effect at once if its place allows it. Shortening one is a move that stays in place, in a column or in overflow, and checks the values. If it's also made searchable and its place has no index, it moves.
 - While a field is moving, a write has to fit both its old and its new kind. It can be removed, but not changed or renamed.
 - A better place is a column in place of overflow, or a narrower column. A field that's no longer searchable keeps its indexed column until `improve` moves it, to overflow if need be.
 - Overflow keys are never reused. They get cleanups too, so that deleted values don't stay in the rows.

@@ -53,12 +53,22 @@ The package can't see your rows, so its guarantees depend on these:
 
 ## What's proved
 For any series of calls in which you do your part (proved.stet):
-- Two live fields never share a column or an overflow key, counting the places that they're moving to.
+- Two live fields never share a column or an overflow key, counting the places that they're moving to, and columns whose names differ only in ASCII case.
 - A new field starts empty, whatever was deleted or moved before it.
-- A row reads as it was last written, at every stage of a move or a cleanup, and after a move is canceled. Once a move is finished, it reads as the converted value, which is of the new kind.
+- A row reads as it was last written, at every stage of a move or a cleanup, and after a move is canceled. Once a move is finished, it reads as the converted value, which is of the new kind. That includes a row that was inserted after the job began, and that the job never visited.
 - A searchable field is always in an indexed column, and every field's column can hold its values.
-- A freed place waits until its own cleanup is confirmed. A job that isn't pending is refused.
-- A new field goes to overflow, or is refused for want of a column, only if none that it may be given is free.
-- A refused call changes nothing.
+- Layouts, jobs and rows read back from JSON as they were written.
 
-These are only tested: that a conversion keeps a value's meaning, which columns a field may be given, which changes need a move or are refused, which fields `improve` moves, that `moves()` and `cleanups()` list every job, and that JSON reads back. The tests also run long random histories beside a model that has no columns. A layout that's read from JSON is checked at run time for shared places and unsuitable ones.
+For each call:
+- **Placing.** A new field gets the narrowest free column that it may be given. It goes to overflow, or is refused for want of a column, only if there is none.
+- **Changing.** `change` is refused only if the field is missing or moving, if it's to be searchable and no indexed column will do, or if the layout is at its last version. A field stays where it is if its kind is the same or only its length differs, and its place allows that. It then needs a move only if it's shortened. Any other field goes where a new one would.
+- **Improving.** `improve` starts a move just when a field has a better place to go to. `improve_all` passes over no such field, moves no other, and returns the moves that it started. At the last version neither starts one.
+- **Converting.** Among texts, integers, booleans and dates, a value becomes the one of the new kind that's written in exactly the same way, and is refused only if there is none.
+- **Jobs.** A job that has ended, or is another tenant's, is refused. A write or a job changes only its own places in a row. A freed place waits until its own cleanup is confirmed. `moves()` and `cleanups()` list just the pending jobs, and every column is free, used by a field or has a cleanup listed.
+- A refused call changes nothing, and no call panics.
+
+The proofs stop at the `Row` and the `Layout` that you pass in. They don't cover your database, or a job that you confirm too soon.
+
+**Checked at run time.** A layout that's read from JSON is refused if it has a shared or unsuitable place, two columns that differ only in case, a place that's held for no reason, a cleanup of a column that isn't a spare one, or a version out of range. The proofs above hold for any layout that passes. Damage that leaves a consistent layout, such as a pending cleanup that was deleted, can't be seen.
+
+**Only tested:** that a conversion to or from a decimal keeps its meaning, the order of fields, which of two equal columns is used, which field `improve_all` serves first, which `Problem` a refusal gives, and the exact form of the JSON. The tests also run long random histories beside a model that has no columns.
