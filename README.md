@@ -62,7 +62,7 @@ For any series of calls in which you do your part (proved.stet):
 For each call:
 - **Placing.** A new field gets the narrowest free column that it may be given. It goes to overflow, or is refused for want of a column, only if there is none.
 - **Changing.** `change` is refused only if the field is missing or moving, if it's to be searchable and no indexed column will do, or if the layout is at its last version. A field stays where it is if its kind is the same or only its length differs, and its place allows that. It then needs a move only if it's shortened. Any other field goes where a new one would.
-- **Improving.** `improve` starts a move just when a field has a better place to go to. `improve_all` passes over no such field, moves no other, and returns the moves that it started. At the last version neither starts one.
+- **Improving.** `improve` starts a move just when a field has a better place to go to. `improve_all` moves only such fields, goes on until no other has a better place free, and returns the moves that it started. At the last version neither starts one.
 - **Converting.** Among texts, integers, booleans and dates, a value becomes the one of the new kind that's written in exactly the same way, and is refused only if there is none.
 - **Jobs.** A job that has ended, or is another tenant's, is refused. A write or a job changes only its own places in a row. A freed place waits until its own cleanup is confirmed. `moves()` and `cleanups()` list just the pending jobs, and every column is free, used by a field or has a cleanup listed.
 - A refused call changes nothing, and no call panics.
