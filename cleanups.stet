@@ -3,7 +3,8 @@ part of sparecolumns
 
 // The job of emptying one place in all of a tenant's rows. `since` is the version that freed the
 // place, which tells this job from a later one for the same column.
-pub data Cleanup is Json { tenant: Text, place: Place, since: Int }
+pub data Cleanup { tenant: Text, place: Place, since: Int }
+pub Cleanup is Json { is_saved = true }
 
 // Removes a field, even one that's moving. Its name can be used again at once, but its places have
 // to be cleared first.

@@ -7,7 +7,8 @@ part of sparecolumns
 
 // The job of copying one field in all of a tenant's rows. If `from` and `to` are the same, the
 // field is being shortened where it is, and its values only have to be checked.
-pub data Move is Json { tenant: Text, field: Text, from: Place, to: Target }
+pub data Move { tenant: Text, field: Text, from: Place, to: Target }
+pub Move is Json { is_saved = true }
 
 // Gives a field a new definition. Returns none if that's done already, and otherwise the move that
 // will do it.

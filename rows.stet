@@ -4,11 +4,13 @@ import ./placement { OverflowKey, Place }
 import ./values { Value }
 
 // A column that's missing from `columns` is NULL.
-pub data Row is Json {
+pub data Row {
   tenant: Text,
   columns: Map<Text, Value> = Map(),
   overflow: Map<OverflowKey, Value> = Map(),
 }
+
+pub Row is Json { is_saved = true }
 
 pub fn Row.at(self, place: Place) -> Value? {
   match place {

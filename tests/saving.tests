@@ -1,5 +1,6 @@
 import json
-import sparecolumns { Cleanup, Column, Layout, Move, OverflowKey, Record, Value, last_version }
+import sparecolumns { Cleanup, Column, Layout, Move, OverflowKey, Record, Row, Value, last_version }
+import time
 import ./helpers { plain, searchable }
 
 // It has a column that's waiting to be cleared, a searchable field and a field that's moving.
@@ -133,6 +134,23 @@ test "jobs keep their JSON form" {
     + `{"kind":"decimal","is_searchable":false},"place":{"overflow":"f7"},"since":7}}`
   expect json.encode(busy_layout().cleanups()[0]) == cleanup
   expect json.encode(busy_layout().moves()[0]) == move
+}
+
+// A member that the reader didn't know would be skipped, and the row would read as empty.
+test "a row keeps its JSON form, with each kind of value" {
+  stored = `{"tenant":"acme","columns":{"t1":{"text":"é"},"i1":{"integer":-4},`
+    + `"b1":{"boolean":true}},"overflow":{"f5":{"decimal":1.500000},"f7":{"date":"2027-01-08"}}}`
+  row = Row {
+    tenant: "acme",
+    columns: Map.of_pairs([("t1", :text("é")), ("i1", :integer(-4)), ("b1", :boolean(true))]),
+    overflow: Map.of_pairs([
+      (OverflowKey { number: 5 }, :decimal(1.5)),
+      (OverflowKey { number: 7 }, :date(time.Date { year: 2027, month: 1, day: 8 })),
+    ]),
+  }
+
+  expect json.encode(row) == stored
+  expect json.decode<Row>(stored) == row
 }
 
 test "an overflow map is a JSON object" {
