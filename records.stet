@@ -24,6 +24,11 @@ pub fn Layout.set(self, edit row: Row, name: Str, value: Value?) fails Problem {
     other == name or @value_in(row, other) == @value_in(old row, other)
   }
 
+  // A write does a move's work on this row, whether or not the job has been here.
+  claim if succeeds and @fields[name].target is some(target) {
+    row.at(target.place) == value?.convert(target.definition.kind)
+  }
+
   claim if succeeds {
     every place: Place {
       @fields[name].occupies(place) or row.at(place) == (old row).at(place)

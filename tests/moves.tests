@@ -52,6 +52,16 @@ test "a value that can't be converted stops the copy, and canceling loses nothin
   expect layout.add("count", plain(:integer)) == :column("int_2")
 }
 
+test "a value that's corrected during a move doesn't have to be copied again" {
+  var layout = layout_with_size(plain(:text(10))), row = row_with_size(layout, :text("XL"))
+  move = start(edit layout, plain(:integer))
+  expect layout.copy_value(edit row, move) fails :cannot_convert("size")
+
+  layout.set(edit row, "size", :text("44"))
+  _ = layout.finish_move(move)
+  expect layout.get(row, "size") == :integer(44)
+}
+
 test "a change that the field's column already allows is made at once" {
   var layout = layout_with_size(searchable(:text(5)))
   for definition in [searchable(:text(100)), plain(:text(100)), searchable(:text(100))] {
