@@ -15,6 +15,7 @@ pub fn Layout.improve(edit self, name: Str) -> Move? fails Problem {
       and @fields.get(name) == Field { ..before, target: move.to }
       and move.to.definition == before.definition
       and move.to.place == (old self).best_place(before.definition)
+      and (old self).is_step_up(before, move.to.place)
   }
 
   claim every other: Text {
@@ -112,7 +113,18 @@ pub spec fn Layout.is_unchanged_or_improving(self, before: Layout, name: Str) ->
     or (was == Field { ..field, target: none }
       and field.target is some(target)
       and target.definition == was.definition
-      and before.could_do_better(was))
+      and before.could_do_better(was)
+      and before.is_step_up(was, target.place))
+}
+
+// Says whether a field would gain a column, get a narrower one, or give up a needless index.
+pub spec fn Layout.is_step_up(self, field: Field, place: Place) -> Bool {
+  :column(name) = field.place else return place is :column(_)
+  current = @columns.get(name) else return false
+  has_needless_index = current.is_indexed and not field.definition.is_searchable
+  :column(new_name) = place else return has_needless_index
+  column = @columns.get(new_name) else return false
+  if has_needless_index { not column.is_indexed } else { not column.kind.includes(current.kind) }
 }
 
 // Says whether a field is in overflow or a wide column while a column that's better for it is free,

@@ -34,6 +34,22 @@ test "a field moves to a narrower column, but not to an equal or a wider one" {
   expect layout.improve("b")?.to.place == :column("short")
 }
 
+test "improving every field takes the narrowest columns that are free" {
+  var layout = Layout.new("acme", [
+    Column { name: "long", kind: :long_text },
+    Column { name: "indexed", kind: :long_text, is_indexed: true },
+  ])
+  _ = layout.add("a", plain(:text(5)))
+  _ = layout.add("b", searchable(:text(5)))
+  _ = layout.change("b", plain(:text(5)))
+  for length in [100, 20, 10] {
+    layout.add_column(Column { name: "t{length}", kind: :text(length) })
+  }
+
+  moves = layout.improve_all()
+  expect moves.map(move => "{move.field} to {move.to.place}") == ["a to t10", "b to t20"]
+}
+
 test "a field in overflow chooses before one that has a column" {
   var layout = empty_layout()
   for name in ["a", "b", "c", "d"] { _ = layout.add(name, plain(:text(5))) }
