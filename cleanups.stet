@@ -50,6 +50,7 @@ fn release(edit holders: Map<Place, Holder>, tenant: Str, place: Place, since: I
 // Lists the cleanups that haven't been confirmed, so that they can be resumed after a restart.
 pub fn Layout.cleanups(self) -> List<Cleanup> {
   claim every cleanup: Cleanup { result.has(cleanup) == @is_waiting_for(cleanup) }
+  claim result.all_distinct(cleanup => cleanup.place)
 
   // No place is lost: if it isn't free and no field uses it, there's a job that will free it.
   claim every place: Place {

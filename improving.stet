@@ -31,11 +31,6 @@ pub fn Layout.improve(edit self, name: Str) -> Move? fails Problem {
 // Starts a move for each field that can have a better place now. To see the plan without starting
 // it, call this on a copy. The columns that these moves free may allow more.
 pub fn Layout.improve_all(edit self) -> List<Move> {
-  // Any move that's running afterward either was before, or is new.
-  claim every move: Move {
-    if @is_running(move) { (old self).is_running(move) or move.to.since > old @version }
-  }
-
   // It returns exactly the moves that it started, and changes no field in any other way.
   claim every move: Move {
     result.has(move) == (@is_running(move) and not (old self).is_running(move))

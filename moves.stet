@@ -104,6 +104,7 @@ fn Layout.start_move(edit self, name: Str, definition: Definition, place: Place)
 // Lists the moves that haven't ended, so that they can be resumed after a restart.
 pub fn Layout.moves(self) -> List<Move> {
   claim every move: Move { result.has(move) == @is_running(move) }
+  claim result.all_distinct(move => move.field)
 
   @fields.filter_map((name, field) => {
     Move { tenant: @tenant, field: name, from: field.place, to: try field.target }

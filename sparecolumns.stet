@@ -114,6 +114,21 @@ pub type Layout {
     }
   }
 
+  // A job that starts is dated after every earlier one, so one that has ended never comes back.
+  claim every pub method {
+    every move: Move {
+      if @is_running(move) { (old self).is_running(move) or move.to.since > old @version }
+    }
+  }
+
+  claim every pub method {
+    every cleanup: Cleanup {
+      if @is_waiting_for(cleanup) {
+        (old self).is_waiting_for(cleanup) or cleanup.since > old @version
+      }
+    }
+  }
+
 // Reading a layout tests the claims above, so a damaged one is refused.
 pub Layout is Json { is_saved = true }
 

@@ -221,6 +221,7 @@ fn World.check(self) {
   expect Map.of_pairs(@layout.fields.map((name, field) => (name, field.definition))) == @definitions
   expect Set.of(@layout.moves()) == Set.of(@moves.map(move => move.job))
   expect Set.of(@layout.cleanups()) == Set.of(@cleanups.map(cleanup => cleanup.job))
+  expect @layout.moves().size == @moves.size and @layout.cleanups().size == @cleanups.size
 
   var taken: List<Place> = @cleanups.map(cleanup => cleanup.job.place)
   for _, field in @layout.fields {
