@@ -84,6 +84,7 @@ pub fn Layout.is_waiting_for(self, cleanup: Cleanup) -> Bool {
 pub fn Layout.clear(self, edit row: Row, cleanup: Cleanup) fails Problem {
   claim succeeds == (row.tenant == @tenant and @is_waiting_for(cleanup))
   claim if succeeds { row.at(cleanup.place) is none } else { identical(row, old row) }
+  claim (fails :not_pending) == (row.tenant == @tenant and not @is_waiting_for(cleanup))
 
   // No live value is ever erased.
   claim every name: Text { @value_in(row, name) == @value_in(old row, name) }
@@ -100,6 +101,7 @@ pub fn Layout.clear(self, edit row: Row, cleanup: Cleanup) fails Problem {
 pub fn Layout.confirm_cleared(edit self, cleanup: Cleanup) fails Problem {
   claim succeeds == ((old self).is_waiting_for(cleanup) and old @version < last_version)
   claim if succeeds { @is_free(cleanup.place) } else { identical(self, old self) }
+  claim (fails :not_pending) == not (old self).is_waiting_for(cleanup)
   claim identical(@fields, old @fields)
   claim every other: Cleanup {
     other == cleanup or @is_waiting_for(other) == (old self).is_waiting_for(other)

@@ -130,6 +130,7 @@ pub fn Layout.copy_value(self, edit row: Row, move: Move) fails Problem {
   claim succeeds
     == (row.tenant == @tenant and @is_running(move) and move.to.can_take(old row.at(move.from)))
   claim if fails { identical(row, old row) }
+  claim (fails :not_pending) == (row.tenant == @tenant and not @is_running(move))
   claim every place: Place {
     place == move.to.place or row.at(place) == (old row).at(place)
   }
@@ -153,6 +154,7 @@ pub spec fn Target.can_take(self, value: Value?) -> Bool {
 pub fn Layout.finish_move(edit self, move: Move) -> List<Cleanup> fails Problem {
   claim succeeds == ((old self).is_running(move) and old @version < last_version)
   claim if fails { identical(self, old self) }
+  claim (fails :not_pending) == not (old self).is_running(move)
   claim if succeeds {
     @fields.get(move.field) == Field { definition: move.to.definition, place: move.to.place }
   }
@@ -173,6 +175,7 @@ pub fn Layout.finish_move(edit self, move: Move) -> List<Cleanup> fails Problem 
 pub fn Layout.cancel_move(edit self, move: Move) -> List<Cleanup> fails Problem {
   claim succeeds == ((old self).is_running(move) and old @version < last_version)
   claim if fails { identical(self, old self) }
+  claim (fails :not_pending) == not (old self).is_running(move)
   claim if succeeds {
     @fields.get(move.field) == Field { ..(old @fields)[move.field], target: none }
   }

@@ -1,10 +1,20 @@
-import sparecolumns { Problem }
-import ./helpers { empty_layout, searchable }
+import sparecolumns { Problem, Row }
+import ./helpers { empty_layout, plain, searchable }
 
 test "a refusal says which field is at fault, and why" {
   var layout = empty_layout(), message = ""
   _ = layout.add("due", searchable(:date)) catch problem { message = "{problem}" }
   expect message == "due is searchable, and no indexed column that fits it is free"
+}
+
+test "every call that's given a missing field says so" {
+  var layout = empty_layout(), row = Row { tenant: "acme" }
+  _ = layout.add("size", plain(:integer))
+  expect layout.rename("gone", each("gone", "size", "new")) fails :unknown_field("gone")
+  expect layout.change("gone", plain(:date)) fails :unknown_field("gone")
+  expect layout.improve("gone") fails :unknown_field("gone")
+  expect layout.remove("gone") fails :unknown_field("gone")
+  expect layout.set(edit row, "gone", none) fails :unknown_field("gone")
 }
 
 test "each problem has its own message" {
