@@ -12,6 +12,10 @@ pub fn Layout.remove(edit self, name: Str) -> List<Cleanup> fails Problem {
   claim succeeds == ((old @fields).has(name) and old @version < last_version)
   claim if fails { identical(self, old self) }
   claim if succeeds { not @fields.has(name) }
+  claim if succeeds {
+    @fields.keys() == (old @fields).keys().filter(other => other != name)
+  }
+
   claim every other: Text {
     other == name or @fields.get(other) == (old @fields).get(other)
   }

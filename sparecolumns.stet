@@ -101,6 +101,9 @@ pub type Layout {
 
   claim every pub method except [add_column] { identical(@columns, old @columns) }
 
+  // Fields keep their order.
+  claim every pub method except [add, remove, rename] { @fields.keys() == (old @fields).keys() }
+
   // Only a confirmation frees a place, or ends its wait.
   claim every pub method except [confirm_cleared] {
     every place: Place {
@@ -227,6 +230,7 @@ pub fn Layout.add(edit self, name: Str, definition: Definition) -> Place fails P
     (old self).is_free(result) and @fields.get(name) == Field { definition, place: result }
   }
 
+  claim if succeeds { @fields.keys() == (old @fields).keys() + [name] }
   claim every other: Text {
     other == name or @fields.get(other) == (old @fields).get(other)
   }
@@ -259,6 +263,10 @@ pub fn Layout.rename(edit self, name: Str, new_name: Str) fails Problem {
     }
   }
 
+  claim if succeeds {
+    @fields.keys() == (old @fields).keys().map(key => if key == name { new_name } else { key })
+  }
+
   place = @resting_field(name).place
   if new_name == name { return }
   if @fields.has(new_name) { fail Problem.duplicate_field(new_name) }
@@ -274,6 +282,8 @@ fn with_key_renamed(fields: Map<Text, Field>, name: Str, new_name: Str) -> Map<T
   claim every other: Text {
     other == name or other == new_name or result.get(other) == fields.get(other)
   }
+
+  claim result.keys() == fields.keys().map(key => if key == name { new_name } else { key })
 
   var renamed = Map<Text, Field>()
   for key, field in fields {

@@ -55,11 +55,15 @@ test "equal columns are used in the order that they were listed" (kind: Kind, is
   }
 }
 
-test "the other fields keep their order when one is removed or moved" {
+test "fields keep their order when one is removed, moved or changed" {
   var layout = empty_layout()
   for name in ["d", "c", "b", "a"] { _ = layout.add(name, plain(:integer)) }
   _ = layout.remove("d")
-  _ = layout.finish_move(layout.change("c", plain(:date)) else panic("that change needs a move"))
+  move = layout.change("c", plain(:date)) else panic("that change needs a move")
+  _ = if each(true, false) { layout.finish_move(move) } else { layout.cancel_move(move) }
+  expect layout.fields.keys() == ["c", "b", "a"]
+
+  expect layout.change("b", plain(:integer)) is none
   expect layout.fields.keys() == ["c", "b", "a"]
 }
 
