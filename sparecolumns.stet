@@ -317,6 +317,9 @@ pub fn Layout.best_place(self, definition: Definition) -> Place? {
     }
   }
 
+  // Of equal columns, it's the first that was listed.
+  claim if result is some(:column(name)) { @is_first_of_its_kind(@columns[name], definition) }
+
   if @best_column(definition) is some(column) { return :column(column.name) }
   if definition.is_searchable { none } else { :overflow(OverflowKey { number: @version + 1 }) }
 }
@@ -332,12 +335,18 @@ pub spec fn Layout.has_column_for(self, definition: Definition) -> Bool {
   any _, column in @columns { @may_give(column, definition) }
 }
 
+pub spec fn Layout.is_first_of_its_kind(self, column: Column, definition: Definition) -> Bool {
+  listed = @columns.values()
+  listed.first_where(rival => @may_give(rival, definition) and rival.kind == column.kind) == column
+}
+
 // Returns the narrowest available column, and the first of those if there's a tie.
 fn Layout.best_column(self, definition: Definition) -> Column? {
   claim if result is some(best) {
     @columns.get(best.name) == best and @is_available(best, definition)
   }
 
+  claim if result is some(best) { @is_first_of_its_kind(best, definition) }
   claim every _, column in @columns {
     if @is_available(column, definition) {
       result is some(best) and not column.is_narrower_than(best)
