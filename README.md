@@ -46,16 +46,19 @@ A moving field is read from its old place in its old kind, and written to both p
 
 ## Your part
 The package can't see your rows, so its guarantees depend on these:
+- **Start with empty columns.** `Layout.new` and `add_column` take your word that none of the tenant's rows has anything in those columns, even a default, and `Layout.new` that none has anything in overflow. A new field would show whatever is there.
+- **Build each new row with `to_row`, and write values with `set`.** To duplicate a row, use `to_row(to_record(row))`. A raw copy, such as `INSERT … SELECT` or a row from a backup, can get past a job, and then show a deleted field's value in a new field, or lose a moving one's.
 - **Use the current layout.** Read it, or check a cached one's `version`, in the same transaction as the rows. A transaction that writes rows has to keep the layout from changing until it commits, as `SELECT … FOR SHARE` does. That includes a job, and an `UPDATE` of your own should check `is_waiting_for(cleanup)` there first.
 - **Save a changed layout before you use it or its jobs,** and only over the version that you loaded.
 - **Lock a row from when you read it until you write it back.** A column that a `Row` lacks is NULL, so store that too.
 - **Confirm a job only when it has covered all of the tenant's rows,** including archived ones that could come back.
+- **Store the JSON as text.** A store that sorts an object's keys, as `jsonb` does, changes the order of a layout's fields and columns. A reader that uses floats, as JavaScript's does, rounds a row's numbers of over 15 digits.
 
 ## What's proved
 For any series of calls in which you do your part (proved.stet):
 - Two live fields never share a column or an overflow key, counting the places that they're moving to, and columns whose names differ only in ASCII case.
 - A new field starts empty, whatever was deleted or moved before it.
-- A row reads as it was last written, at every stage of a move or a cleanup, and after a move is canceled. Once a move is finished, it reads as the converted value, which is of the new kind. That includes a row that was inserted after the job began, and that the job never visited.
+- A row reads as it was last written, at every stage of a move or a cleanup, and after a move is canceled. Once a move is finished, it reads as the converted value, which is of the new kind. That includes a row that was built with `to_row` after the job began, and that the job never visited.
 - A searchable field is always in an indexed column, and every field's column can hold its values.
 - Layouts, jobs and rows read back from JSON as they were written.
 
@@ -67,7 +70,7 @@ For each call:
 - **Jobs.** A job that has ended, or is another tenant's, is refused. A write or a job changes only its own places in a row. A freed place waits until its own cleanup is confirmed. `moves()` and `cleanups()` list just the pending jobs, and every column is free, used by a field or has a cleanup listed.
 - A refused call changes nothing, and no call panics.
 
-The proofs stop at the `Row` and the `Layout` that you pass in. They don't cover your database, or a job that you confirm too soon.
+The proofs stop at the `Row` and the `Layout` that you pass in. They don't cover your database, a column that wasn't empty, a row that you copy raw, or a job that you confirm too soon.
 
 **Checked at run time.** A layout that's read from JSON is refused if it has a shared or unsuitable place, two columns that differ only in case, a place that's held for no reason, a cleanup of a column that isn't a spare one, or a version out of range. The proofs above hold for any layout that passes. Damage that leaves a consistent layout, such as a pending cleanup that was deleted, can't be seen.
 

@@ -28,6 +28,22 @@ test "a new field with a deleted one's name starts empty, in a column or in over
   expect layout.get(row, "salary") is none
 }
 
+test "a row that's duplicated through its record leaves a deleted field's value behind" {
+  var layout = empty_layout()
+  _ = layout.add("salary", searchable(:integer))
+  _ = layout.add("team", plain(:text(10)))
+  var row = layout.to_row(Map.of_pairs([("salary", :integer(90_000)), ("team", :text("Sales"))]))
+  cleanup = layout.remove("salary")[0]
+
+  // The job never visits the duplicate.
+  duplicate = layout.to_row(layout.to_record(row))
+  layout.clear(edit row, cleanup)
+  layout.confirm_cleared(cleanup)
+
+  expect layout.add("desk", searchable(:integer)) == cleanup.place
+  expect layout.get(duplicate, "desk") is none and layout.get(duplicate, "team") == :text("Sales")
+}
+
 test "a repeated job can't erase or free the column's next values" {
   var layout = empty_layout(), row = Row { tenant: "acme" }
   _ = layout.add("a", searchable(:integer))
