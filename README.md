@@ -63,15 +63,16 @@ For any series of calls in which you do your part (proved.stet):
 - Layouts, jobs and rows read back from JSON as they were written.
 
 For each call:
-- **Placing.** A new field gets the narrowest free column that it may be given. It goes to overflow, or is refused for want of a column, only if there is none.
+- **Placing.** A new field gets the narrowest free column that it may be given, and the first listed of equal ones. It goes to overflow, or is refused for want of a column, only if there is none.
 - **Changing.** `change` is refused only if the field is missing or moving, if it's to be searchable and no indexed column will do, or if the layout is at its last version. A field stays where it is if its kind is the same or only its length differs, and its place allows that. It then needs a move only if it's shortened. Any other field goes where a new one would.
-- **Improving.** `improve` starts a move just when a field has a better place to go to. `improve_all` moves only such fields, goes on until no other has a better place free, and returns the moves that it started. At the last version neither starts one.
+- **Improving.** `improve` starts a move just when a field has a better place to go to. `improve_all` moves only such fields, each to a better place than it had, goes on until no other has a better place free, and returns the moves that it started. At the last version neither starts one.
 - **Converting.** Among texts, integers, booleans and dates, a value becomes the one of the new kind that's written in exactly the same way, and is refused only if there is none.
-- **Jobs.** A job that has ended, or is another tenant's, is refused. A write or a job changes only its own places in a row. A freed place waits until its own cleanup is confirmed. `moves()` and `cleanups()` list just the pending jobs, and every column is free, used by a field or has a cleanup listed.
+- **Jobs.** A job that has ended, or is another tenant's, is refused for good, and no other job is refused as `not_pending`. A write or a job changes only its own places in a row, and a write to a moving field also does the move's work for that row. A freed place waits until its own cleanup is confirmed. `moves()` and `cleanups()` list just the pending jobs, once each, and every column is free, used by a field or has a cleanup listed.
+- Fields stay in the order that they were added, and a renamed one keeps its position.
 - A refused call changes nothing, and no call panics.
 
-The proofs stop at the `Row` and the `Layout` that you pass in. They don't cover your database, a column that wasn't empty, a row that you copy raw, or a job that you confirm too soon.
+The proofs stop at the `Row` and the `Layout` that you pass in. They don't cover your database, a column that wasn't empty, a row that you copy raw, or a job that you confirm too soon. Those that go through `improve_all` assume that std's `sort_by` works as its authors say.
 
 **Checked at run time.** A layout that's read from JSON is refused if it has a shared or unsuitable place, two columns that differ only in case, a place that's held for no reason, a cleanup of a column that isn't a spare one, or a version out of range. The proofs above hold for any layout that passes. Damage that leaves a consistent layout, such as a pending cleanup that was deleted, can't be seen.
 
-**Only tested:** that a conversion to or from a decimal keeps its meaning, the order of fields, which of two equal columns is used, which field `improve_all` serves first, which `Problem` a refusal gives, and the exact form of the JSON. The tests also run long random histories beside a model that has no columns.
+**Only tested:** that a conversion to or from a decimal keeps its meaning, which field `improve_all` serves first and which of its better places each gets, which `Problem` any other refusal gives, and the exact form of the JSON. The tests also run long random histories beside a model that has no columns.
