@@ -1,5 +1,6 @@
 // The reasons for which a call is refused. A Text is the name of the field, column or tenant at
-// fault.
+// fault, and a Value is the one at fault in a plan.
+import ./values { Value }
 
 pub type Problem =
   | duplicate_column(Text)
@@ -10,6 +11,9 @@ pub type Problem =
   | wrong_tenant(Text)
   | moving(Text)
   | cannot_convert(Text)
+  | listed_twice(Value)
+  | never_matches(Value)
+  | bad_replacement(Value)
   | not_pending
   | out_of_versions
 
@@ -24,6 +28,11 @@ Problem is Shown {
       :wrong_tenant(name) => "the row belongs to another tenant, {name}"
       :moving(name) => "{name} is moving, and that move has to be finished or canceled first"
       :cannot_convert(name) => "the value for {name} can't be kept exactly in the field's new kind"
+      :listed_twice(value) => "the plan replaces \"{value}\" twice"
+      :never_matches(value) =>
+        "the plan could never match \"{value}\", which is of the wrong kind, too long or untrimmed"
+      :bad_replacement(value) =>
+        "the plan's new value \"{value}\" is of the wrong kind, or too long"
       :not_pending => "that job has already ended, or belongs to another tenant"
       :out_of_versions => "the layout's version can go no higher, so it was probably damaged"
     }

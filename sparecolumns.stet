@@ -11,6 +11,7 @@ part cleanups, improving, moves, records
 
 import json { Json }
 import ./placement
+import ./plans
 import ./problem
 import ./rows
 import ./values
@@ -19,10 +20,14 @@ pub type Column = placement.Column
 pub type Definition = placement.Definition
 pub type Kind = values.Kind
 pub type Length = values.Length
+pub type Misfits = plans.Misfits
 pub type Number = values.Number
+pub type Outcome = plans.Outcome
 pub type OverflowKey = placement.OverflowKey
 pub type Place = placement.Place
+pub type Plan = plans.Plan
 pub type Problem = problem.Problem
+pub type Replacement = plans.Replacement
 pub type Row = rows.Row
 pub type Value = values.Value
 

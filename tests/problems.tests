@@ -26,6 +26,12 @@ test "each problem has its own message" {
     (:wrong_tenant("globex"), "the row belongs to another tenant, globex"),
     (:moving("size"), "size is moving, and that move has to be finished or canceled first"),
     (:cannot_convert("size"), "the value for size can't be kept exactly in the field's new kind"),
+    (:listed_twice(:text("n/a")), `the plan replaces "n/a" twice`),
+    (
+      :never_matches(:text(" tbd")),
+      `the plan could never match " tbd", which is of the wrong kind, too long or untrimmed`,
+    ),
+    (:bad_replacement(:integer(0)), `the plan's new value "0" is of the wrong kind, or too long`),
     (:not_pending, "that job has already ended, or belongs to another tenant"),
     (:out_of_versions, "the layout's version can go no higher, so it was probably damaged"),
   )
