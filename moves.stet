@@ -11,16 +11,11 @@ pub data Move { tenant: Text, field: Text, from: Place, to: Target }
 pub Move is Json { is_saved = true }
 
 // Gives a field a new definition. Returns none if that's done already, and otherwise the move that
-// will do it.
-pub fn Layout.change(edit self, name: Str, definition: Definition) -> Move? fails Problem {
-  // Only a searchable field is ever refused for want of a place.
-  claim succeeds
-    == ((old @fields).get(name) is some(field)
-      and field.target is none
-      and old @version < last_version
-      and (not definition.is_searchable
-        or (old self).may_stay(field, definition)
-        or (old self).has_column_for(definition)))
+// will do it. With a plan there's always a move to another place, so that the old values stay as
+// they are until it's finished.
+pub fn Layout.change(edit self, name: Str, definition: Definition, plan: Plan = Plan {}) -> Move?
+    fails Problem {
+  claim succeeds == (old self).can_change(name, definition, plan)
   claim if fails { identical(self, old self) }
   claim every other: Text {
     other == name or @fields.get(other) == (old @fields).get(other)
@@ -37,9 +32,9 @@ pub fn Layout.change(edit self, name: Str, definition: Definition) -> Move? fail
   // A field that may stay does, and then needs a move only to check that its values are short
   // enough. Any other goes where a new field would.
   claim if succeeds and (old @fields).get(name) is some(before) {
-    stays = (old self).may_stay(before, definition)
+    stays = plan == Plan {} and (old self).may_stay(before, definition)
     if result is some(move) {
-      @fields.get(name) == Field { ..before, target: move.to }
+      @fields.get(name) == Field { ..before, target: move.to, conversion: @fields[name].conversion }
         and if stays {
           move.to.place == before.place and not definition.kind.includes(before.definition.kind)
         } else {
@@ -52,8 +47,24 @@ pub fn Layout.change(edit self, name: Str, definition: Definition) -> Move? fail
     }
   }
 
+  claim if succeeds {
+    if @fields[name].conversion is some(conversion) {
+      plan != Plan {} and conversion.follows(plan)
+    } else {
+      plan == Plan {}
+    }
+  }
+
   field = @resting_field(name)
   kind = field.definition.kind
+  if plan != Plan {} {
+    conversion = plan.check(kind, definition.kind)
+    place = @best_place(definition) else fail Problem.no_indexed_column(name)
+    move = @start_move(name, definition, place)
+    @fields[name].conversion = Frozen.of(conversion)
+    return move
+  }
+
   is_wider = definition.kind.includes(kind)
   can_stay =
     (is_wider or kind.includes(definition.kind)) and can_keep(@columns, field.place, definition)
@@ -66,6 +77,17 @@ pub fn Layout.change(edit self, name: Str, definition: Definition) -> Move? fail
   if can_stay { return @start_move(name, definition, field.place) }
   place = @best_place(definition) else fail Problem.no_indexed_column(name)
   @start_move(name, definition, place)
+}
+
+// Only a searchable field is ever refused for want of a place.
+pub spec fn Layout.can_change(self, name: Str, definition: Definition, plan: Plan) -> Bool {
+  field = @fields.get(name) else return false
+  field.target is none
+    and @version < last_version
+    and plan.suits(field.definition.kind, definition.kind)
+    and (not definition.is_searchable
+      or (plan == Plan {} and @may_stay(field, definition))
+      or @has_column_for(definition))
 }
 
 // Says whether a field's values would keep their form, and its place suits the new definition.
@@ -124,29 +146,62 @@ pub fn Layout.is_running(self, move: Move) -> Bool {
   move.tenant == @tenant and field.place == move.from and field.target == move.to
 }
 
-// Does a move's work on one row. It's safe to repeat. If the row's value can't be converted, `set`
-// a better one or cancel the move.
+// Does a move's work on one row. It's safe to repeat. If a misfit stops it, `set` a better value
+// or cancel the move.
 pub fn Layout.copy_value(self, edit row: Row, move: Move) fails Problem {
   claim succeeds
-    == (row.tenant == @tenant and @is_running(move) and move.to.can_take(old row.at(move.from)))
+    == (row.tenant == @tenant
+      and @is_running(move)
+      and @fields[move.field].can_carry(old row.at(move.from)))
   claim if fails { identical(row, old row) }
   claim (fails :not_pending) == (row.tenant == @tenant and not @is_running(move))
+  claim if succeeds { @fields[move.field].is_carried(row, old row.at(move.from)) }
   claim every place: Place {
     place == move.to.place or row.at(place) == (old row).at(place)
   }
 
   @check_tenant(row)
   if not @is_running(move) { fail Problem.not_pending }
-  row.put(move.to.place, move.to.convert(move.field, row.at(move.from)))
+  @fields[move.field].carry(edit row, move.field, row.at(move.from))
 }
 
-fn Target.convert(self, name: Str, value: Value?) -> Value? fails Problem {
-  given = try value
-  given.convert(@definition.kind) else fail Problem.cannot_convert(name)
+// Writes what a value becomes to where the field is going, if it's moving.
+fn Field.carry(self, edit row: Row, name: Str, value: Value?) fails Problem {
+  claim succeeds == @can_carry(value)
+  claim if succeeds { @is_carried(row, value) } else { identical(row, old row) }
+  claim row.tenant == old row.tenant
+  claim every place: Place {
+    (@target is some(target) and target.place == place) or row.at(place) == (old row).at(place)
+  }
+
+  target = @target else return
+  outcome = @outcome(value, target.definition.kind)
+  if outcome is :misfit(_) and @stops_at_misfits() { fail Problem.cannot_convert(name) }
+  row.put(target.place, outcome.new_value())
 }
 
-pub spec fn Target.can_take(self, value: Value?) -> Bool {
-  if value is some(given) { given.convert(@definition.kind) is not none } else { true }
+// Returns what a value becomes in a new kind, by the field's plan if it has one.
+internal fn Field.outcome(self, value: Value?, kind: Kind) -> Outcome {
+  claim if @conversion is none {
+    result.new_value() == value?.convert(kind)
+      and (result is :misfit(_)) == (value is not none and result.new_value() is none)
+  }
+
+  if @conversion is some(conversion) { return conversion.outcome(value, kind) }
+  plans.no_plan.outcome(value, kind)
+}
+
+internal fn Field.stops_at_misfits(self) -> Bool { @conversion?.stops_at_misfits else true }
+
+pub spec fn Field.can_carry(self, value: Value?) -> Bool {
+  target = @target else return true
+  @outcome(value, target.definition.kind) is not :misfit(_) or not @stops_at_misfits()
+}
+
+// Says whether the field's move has done its work on a row that has this value.
+pub spec fn Field.is_carried(self, row: Row, value: Value?) -> Bool {
+  target = @target else return true
+  row.at(target.place) == @outcome(value, target.definition.kind).new_value()
 }
 
 // Takes the caller's word that all of the tenant's rows have been copied, and switches the field to
@@ -177,7 +232,7 @@ pub fn Layout.cancel_move(edit self, move: Move) -> List<Cleanup> fails Problem 
   claim if fails { identical(self, old self) }
   claim (fails :not_pending) == not (old self).is_running(move)
   claim if succeeds {
-    @fields.get(move.field) == Field { ..(old @fields)[move.field], target: none }
+    @fields.get(move.field) == Field { ..(old @fields)[move.field], target: none, conversion: none }
   }
 
   claim if succeeds { @cleans_up(result, move.to.place, kept: move.from) }
@@ -188,6 +243,7 @@ pub fn Layout.cancel_move(edit self, move: Move) -> List<Cleanup> fails Problem 
   if not @is_running(move) { fail Problem.not_pending }
   @advance_version()
   @fields[move.field].target = none
+  @fields[move.field].conversion = none
   if move.from == move.to.place { return [] }
   [release(edit @holders, @tenant, move.to.place, @version)]
 }

@@ -37,6 +37,8 @@ pub data Conversion {
 
 pub Conversion is Json
 
+pub const no_plan = Conversion {}
+
 // Checks a plan for a change between these kinds.
 internal fn Plan.check(self, from: Kind, to: Kind) -> Conversion fails Problem {
   claim succeeds == @suits(from, to)

@@ -13,8 +13,8 @@ pub fn Layout.get(self, row: Row, name: Str) -> Value? fails Problem {
   row.at(@field(name).place)
 }
 
-// Writes one field's value, or removes it if given none. While the field is moving, the value has
-// to suit its target too, since this row may have been copied already.
+// Writes one field's value, or removes it if given none. While the field is moving, the value goes
+// through the move's plan too, since this row may have been copied already.
 pub fn Layout.set(self, edit row: Row, name: Str, value: Value?) fails Problem {
   claim succeeds == (row.tenant == @tenant and @can_write(name, value))
   claim if fails { identical(row, old row) }
@@ -25,9 +25,7 @@ pub fn Layout.set(self, edit row: Row, name: Str, value: Value?) fails Problem {
   }
 
   // A write does a move's work on this row, whether or not the job has been here.
-  claim if succeeds and @fields[name].target is some(target) {
-    row.at(target.place) == value?.convert(target.definition.kind)
-  }
+  claim if succeeds { @fields[name].is_carried(row, value) }
 
   claim if succeeds {
     every place: Place {
@@ -41,7 +39,7 @@ pub fn Layout.set(self, edit row: Row, name: Str, value: Value?) fails Problem {
     fail Problem.does_not_fit(name)
   }
 
-  if field.target is some(target) { row.put(target.place, target.convert(name, value)) }
+  field.carry(edit row, name, value)
   row.put(field.place, value)
 }
 
@@ -85,6 +83,5 @@ pub spec fn Layout.value_in(self, row: Row, name: Str) -> Value? {
 pub spec fn Layout.can_write(self, name: Str, value: Value?) -> Bool {
   field = @fields.get(name) else return false
   given = value else return true
-  if field.target is some(target) and not target.can_take(value) { return false }
-  field.definition.kind.accepts(given)
+  field.definition.kind.accepts(given) and field.can_carry(value)
 }

@@ -17,6 +17,7 @@ import ./rows
 import ./values
 
 pub type Column = placement.Column
+pub type Conversion = plans.Conversion
 pub type Definition = placement.Definition
 pub type Kind = values.Kind
 pub type Length = values.Length
@@ -31,8 +32,15 @@ pub type Replacement = plans.Replacement
 pub type Row = rows.Row
 pub type Value = values.Value
 
-// A live field, and the place that it's read and searched in. It has a target while it's moving.
-pub data Field { definition: Definition, place: Place, target: Target? = none }
+// A live field, and the place that it's read and searched in. It has a target while it's moving,
+// and a conversion too if that move has a plan. A plan can be long, so it's left out of the target,
+// which each job carries and each row's copy compares.
+pub data Field {
+  definition: Definition,
+  place: Place,
+  target: Target? = none,
+  conversion: Frozen<Conversion>? = none,
+}
 
 // What a field will be when its move is finished. `since` is the version that started the move,
 // which tells it from a later move to the same column.
@@ -76,6 +84,16 @@ pub type Layout {
       @holders.get(target.place) == :field(name)
         and can_keep(@columns, target.place, target.definition)
         and (target.place != field.place or field.definition.kind.includes(target.definition.kind))
+    }
+  }
+
+  // A plan writes beside the old values and never over them, and writes only what the field
+  // accepts.
+  claim every _, field in @fields {
+    if field.conversion is some(conversion) {
+      field.target is some(target)
+        and target.place != field.place
+        and conversion.replacements_fit(target.definition.kind)
     }
   }
 

@@ -1,5 +1,7 @@
 import json
-import sparecolumns { Cleanup, Column, Layout, Move, OverflowKey, Record, Row, Value, last_version }
+import sparecolumns {
+  Cleanup, Column, Layout, Move, OverflowKey, Plan, Record, Replacement, Row, Value, last_version,
+}
 import time
 import ./helpers { plain, searchable }
 
@@ -160,4 +162,44 @@ test "an overflow map is a JSON object" {
 
 test "any overflow map reads back from JSON" (overflow: Map<OverflowKey, Value>) {
   expect json.decode<Map<OverflowKey, Value>>(json.encode(overflow)) == overflow
+}
+
+fn planned_layout() -> Layout {
+  var layout = Layout.new("acme", [])
+  _ = layout.add("size", plain(:text(9)))
+  replacements: List<Replacement> = [
+    Replacement { from: :text("n/a"), to: none },
+    Replacement { from: :text("S"), to: :integer(1) },
+  ]
+  _ = layout.change("size", plain(:integer), Plan { trims: true, replacements, misfits: :drop })
+  layout
+}
+
+const saved_plan_parts: List<Text> = [
+  `{"tenant":"acme","version":2,"columns":{},"fields":{`,
+  `"size":{"definition":{"kind":{"text":9},"is_searchable":false},"place":{"overflow":"f1"},`,
+  `"target":{"definition":{"kind":"integer","is_searchable":false},`,
+  `"place":{"overflow":"f2"},"since":2},"conversion":{"trims":true,`,
+  `"replacements":[[{"text":"n/a"},null],[{"text":"S"},{"integer":1}]],`,
+  `"stops_at_misfits":false}}},"holders":[`,
+  `[{"overflow":"f1"},{"field":"size"}],[{"overflow":"f2"},{"field":"size"}]]}`,
+]
+
+const saved_plan: Text = saved_plan_parts.join("")
+
+test "a plan is saved with its layout" {
+  expect json.encode(planned_layout()) == saved_plan
+  expect json.decode<Layout>(saved_plan).fields == planned_layout().fields
+}
+
+test "a saved plan can't write a value of the wrong kind, or over the old values" {
+  in_place = saved_plan
+    .replace(`"kind":"integer"`, `"kind":{"text":5}`)
+    .replace(`{"integer":1}`, `{"text":"1"}`)
+    .replace(`,[{"overflow":"f2"},{"field":"size"}]`, "")
+    .replace("f2", "f1")
+  expect json.decode<Layout>(in_place.replace(`"conversion"`, `"ignored"`)) succeeds
+
+  damaged = each(saved_plan.replace(`{"integer":1}`, `{"text":"1"}`), in_place)
+  expect json.decode<Layout>(damaged) fails json.Error { .. }
 }
