@@ -39,6 +39,11 @@ pub fn Layout.remove(edit self, name: Str) -> List<Cleanup> fails Problem {
     cleanups.push(release(edit @holders, @tenant, target.place, @version))
   }
 
+  if field.target is some(target) and target.aside is some(aside) {
+    @aside_names.swap_remove(aside.name)
+    cleanups.push(release(edit @holders, @tenant, aside.place, @version))
+  }
+
   cleanups
 }
 

@@ -55,16 +55,21 @@ pub fn Layout.change(edit self, name: Str, definition: Definition, plan: Plan = 
     }
   }
 
-  field = @resting_field(name)
-  kind = field.definition.kind
-  if plan != Plan {} {
-    conversion = plan.check(kind, definition.kind)
-    place = @best_place(definition) else fail Problem.no_indexed_column(name)
-    move = @start_move(name, definition, place)
-    @fields[name].conversion = Frozen.of(conversion)
-    return move
+  // Misfits are set aside just if the plan says so, where a field that was added next would go.
+  claim if succeeds and result is some(move) {
+    if move.to.aside is some(aside) {
+      plan.misfits == :set_aside(aside.name)
+        and (old self).is_free(aside.place)
+        and @has_no_better_place(aside.place, (old @fields)[name].definition.kind)
+    } else {
+      plan.misfits is not :set_aside(_)
+    }
   }
 
+  field = @resting_field(name)
+  if plan != Plan {} { return @start_planned_move(name, definition, plan) }
+
+  kind = field.definition.kind
   is_wider = definition.kind.includes(kind)
   can_stay =
     (is_wider or kind.includes(definition.kind)) and can_keep(@columns, field.place, definition)
@@ -82,6 +87,10 @@ pub fn Layout.change(edit self, name: Str, definition: Definition, plan: Plan = 
 // Only a searchable field is ever refused for want of a place.
 pub spec fn Layout.can_change(self, name: Str, definition: Definition, plan: Plan) -> Bool {
   field = @fields.get(name) else return false
+  if plan.misfits is :set_aside(aside) and (@is_taken(aside) or @version >= last_version - 1) {
+    return false
+  }
+
   field.target is none
     and @version < last_version
     and plan.suits(field.definition.kind, definition.kind)
@@ -100,6 +109,15 @@ pub spec fn Layout.may_stay(self, field: Field, definition: Definition) -> Bool 
   :column(name) = field.place else return not definition.is_searchable
   column = @columns.get(name) else return false
   column.kind.includes(to) and (column.is_indexed or not definition.is_searchable)
+}
+
+// Says whether a place suits an unsearchable field of this kind as well as any that's still free.
+pub spec fn Layout.has_no_better_place(self, place: Place, kind: Kind) -> Bool {
+  :column(name) = place else return not @has_column_for(Definition { kind })
+  column = @columns.get(name) else return false
+  not column.is_indexed and every _, rival in @columns {
+    if @may_give(rival, Definition { kind }) { rival.kind.includes(column.kind) }
+  }
 }
 
 fn Layout.resting_field(self, name: Str) -> Field fails Problem {
@@ -121,6 +139,32 @@ fn Layout.start_move(edit self, name: Str, definition: Definition, place: Place)
   @holders[place] = :field(name)
   @fields[name].target = target
   Move { tenant: @tenant, field: name, from: @fields[name].place, to: target }
+}
+
+fn Layout.start_planned_move(edit self, name: Str, definition: Definition, plan: Plan) -> Move
+    fails Problem {
+  proved require @fields.get(name) is some(field) and field.target is none
+
+  conversion = plan.check(@fields[name].definition.kind, definition.kind)
+  place = @best_place(definition) else fail Problem.no_indexed_column(name)
+  if plan.misfits is :set_aside(aside_name) {
+    if @is_taken(aside_name) { fail Problem.duplicate_field(aside_name) }
+
+    // Each of the two places takes a version, which is its key if it's in overflow.
+    if @version >= last_version - 1 { fail Problem.out_of_versions }
+  }
+
+  var move = @start_move(name, definition, place)
+  @fields[name].conversion = Frozen.of(conversion)
+  :set_aside(aside_name) = plan.misfits else return move
+
+  aside_place = @best_place(@fields[name].aside_definition()) else never
+  @advance_version()
+  move.to.aside = Aside { name: aside_name, place: aside_place }
+  @holders[aside_place] = :field(name)
+  @aside_names[aside_name] = name
+  @fields[name].target = move.to
+  move
 }
 
 // Lists the moves that haven't ended, so that they can be resumed after a restart.
@@ -157,7 +201,7 @@ pub fn Layout.copy_value(self, edit row: Row, move: Move) fails Problem {
   claim (fails :not_pending) == (row.tenant == @tenant and not @is_running(move))
   claim if succeeds { @fields[move.field].is_carried(row, old row.at(move.from)) }
   claim every place: Place {
-    place == move.to.place or row.at(place) == (old row).at(place)
+    move.to.occupies(place) or row.at(place) == (old row).at(place)
   }
 
   @check_tenant(row)
@@ -168,16 +212,25 @@ pub fn Layout.copy_value(self, edit row: Row, move: Move) fails Problem {
 // Writes what a value becomes to where the field is going, if it's moving.
 fn Field.carry(self, edit row: Row, name: Str, value: Value?) fails Problem {
   claim succeeds == @can_carry(value)
-  claim if succeeds { @is_carried(row, value) } else { identical(row, old row) }
+  claim if fails { identical(row, old row) }
+  claim if succeeds and (@target is some(target) and target.aside?.place != target.place) {
+    @is_carried(row, value)
+  }
+
   claim row.tenant == old row.tenant
   claim every place: Place {
-    (@target is some(target) and target.place == place) or row.at(place) == (old row).at(place)
+    (@target is some(target) and target.occupies(place)) or row.at(place) == (old row).at(place)
   }
 
   target = @target else return
   outcome = @outcome(value, target.definition.kind)
   if outcome is :misfit(_) and @stops_at_misfits() { fail Problem.cannot_convert(name) }
   row.put(target.place, outcome.new_value())
+
+  // A value that fits has to empty this place, which may have an earlier misfit in it.
+  if target.aside is some(aside) {
+    row.put(aside.place, if outcome is :misfit(_) { value } else { none })
+  }
 }
 
 // Returns what a value becomes in a new kind, by the field's plan if it has one.
@@ -201,11 +254,15 @@ pub spec fn Field.can_carry(self, value: Value?) -> Bool {
 // Says whether the field's move has done its work on a row that has this value.
 pub spec fn Field.is_carried(self, row: Row, value: Value?) -> Bool {
   target = @target else return true
-  row.at(target.place) == @outcome(value, target.definition.kind).new_value()
+  outcome = @outcome(value, target.definition.kind)
+  misfit = if outcome is :misfit(_) { value } else { none }
+  row.at(target.place) == outcome.new_value()
+    and if target.aside is some(aside) { row.at(aside.place) == misfit } else { true }
 }
 
 // Takes the caller's word that all of the tenant's rows have been copied, and switches the field to
-// its new place and definition. Returns the cleanup of the old place, if it left one.
+// its new place and definition. Adds the field of its misfits, if it set them aside. Returns the
+// cleanup of the old place, if it left one.
 pub fn Layout.finish_move(edit self, move: Move) -> List<Cleanup> fails Problem {
   claim succeeds == ((old self).is_running(move) and old @version < last_version)
   claim if fails { identical(self, old self) }
@@ -214,19 +271,43 @@ pub fn Layout.finish_move(edit self, move: Move) -> List<Cleanup> fails Problem 
     @fields.get(move.field) == Field { definition: move.to.definition, place: move.to.place }
   }
 
-  claim if succeeds { @cleans_up(result, move.from, kept: move.to.place) }
+  claim if succeeds {
+    @cleans_up(result, if move.from == move.to.place { [] } else { [move.from] })
+  }
+
   claim every other: Text {
-    other == move.field or @fields.get(other) == (old @fields).get(other)
+    other == move.field
+      or move.to.aside?.name == other
+      or @fields.get(other) == (old @fields).get(other)
+  }
+
+  claim if succeeds and move.to.aside is some(aside) {
+    definition = Definition {
+      kind: (old @fields)[move.field].definition.kind,
+      is_searchable: false,
+    }
+
+    @fields.get(aside.name) == Field { definition, place: aside.place }
+      and @fields.keys() == (old @fields).keys() + [aside.name]
+  } else {
+    @fields.keys() == (old @fields).keys()
   }
 
   if not @is_running(move) { fail Problem.not_pending }
   @advance_version()
+  if move.to.aside is some(aside) {
+    definition = @fields[move.field].aside_definition()
+    @aside_names.swap_remove(aside.name)
+    @holders[aside.place] = :field(aside.name)
+    @fields[aside.name] = Field { definition, place: aside.place }
+  }
+
   @fields[move.field] = Field { definition: move.to.definition, place: move.to.place }
   if move.from == move.to.place { return [] }
   [release(edit @holders, @tenant, move.from, @version)]
 }
 
-// Leaves the field as it was before the move. Returns the cleanup of the copies, if there are any.
+// Leaves the field as it was before the move. Returns the cleanups of the copies, if there are any.
 pub fn Layout.cancel_move(edit self, move: Move) -> List<Cleanup> fails Problem {
   claim succeeds == ((old self).is_running(move) and old @version < last_version)
   claim if fails { identical(self, old self) }
@@ -235,7 +316,8 @@ pub fn Layout.cancel_move(edit self, move: Move) -> List<Cleanup> fails Problem 
     @fields.get(move.field) == Field { ..(old @fields)[move.field], target: none, conversion: none }
   }
 
-  claim if succeeds { @cleans_up(result, move.to.place, kept: move.from) }
+  claim if succeeds { @cleans_up(result, move.new_places()) }
+  claim if succeeds and move.to.aside is some(aside) { not @is_taken(aside.name) }
   claim every other: Text {
     other == move.field or @fields.get(other) == (old @fields).get(other)
   }
@@ -245,11 +327,23 @@ pub fn Layout.cancel_move(edit self, move: Move) -> List<Cleanup> fails Problem 
   @fields[move.field].target = none
   @fields[move.field].conversion = none
   if move.from == move.to.place { return [] }
-  [release(edit @holders, @tenant, move.to.place, @version)]
+  var cleanups: List<Cleanup> = [release(edit @holders, @tenant, move.to.place, @version)]
+  if move.to.aside is some(aside) {
+    @aside_names.swap_remove(aside.name)
+    cleanups.push(release(edit @holders, @tenant, aside.place, @version))
+  }
+
+  cleanups
 }
 
-// Says whether these are the pending cleanups for a move that has left one of its places.
-pub spec fn Layout.cleans_up(self, cleanups: [Cleanup], left: Place, kept: Place) -> Bool {
-  if left == kept { return cleanups.size == 0 }
-  cleanups.size == 1 and cleanups[0].place == left and @is_waiting_for(cleanups[0])
+pub spec fn Move.new_places(self) -> [Place] {
+  if @to.aside is some(aside) { return [@to.place, aside.place] }
+  if @to.place == @from { [] } else { [@to.place] }
+}
+
+// Says whether these are the pending cleanups for just the places that a move has left.
+pub spec fn Layout.cleans_up(self, cleanups: [Cleanup], left: [Place]) -> Bool {
+  cleanups.size == left.size and every i in 0..left.size {
+    cleanups[i].place == left[i] and @is_waiting_for(cleanups[i])
+  }
 }

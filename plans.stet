@@ -13,8 +13,9 @@ pub data Plan {
 // An old value, as trimming leaves it, and the new value that it becomes, if any.
 pub data Replacement { from: Value, to: Value? }
 
-// What's done with a value that has no replacement and can't be converted.
-pub type Misfits = stop | drop
+// What's done with a value that has no replacement and can't be converted. To set it aside is to
+// keep it in a new field with this name.
+pub type Misfits = stop | drop | set_aside(Text)
 
 // What a plan makes of one row's value. A misfit is given as trimming left it.
 pub type Outcome = empty | converted(Value) | replaced(Value?) | misfit(Value)

@@ -44,11 +44,21 @@ pub data Field {
 
 // What a field will be when its move is finished. `since` is the version that started the move,
 // which tells it from a later move to the same column.
-pub data Target { definition: Definition, place: Place, since: Int }
+pub data Target { definition: Definition, place: Place, since: Int, aside: Aside? = none }
+
+// The field that a move's misfits will be in once it's finished. Until then, the moving field holds
+// its place.
+pub data Aside { name: Text, place: Place }
 
 pub spec fn Field.occupies(self, place: Place) -> Bool {
-  @place == place or (@target is some(target) and target.place == place)
+  @place == place or (@target is some(target) and target.occupies(place))
 }
+
+pub spec fn Target.occupies(self, place: Place) -> Bool {
+  @place == place or (@aside is some(aside) and aside.place == place)
+}
+
+fn Field.aside_definition(self) -> Definition { Definition { kind: @definition.kind } }
 
 // Why a place isn't free: the named field uses it, or it has waited for a cleanup since a version.
 type Holder = field(Text) | cleanup(Int)
@@ -65,6 +75,8 @@ pub type Layout {
   // In the order that they were added.
   pub readonly fields: Map<Text, Field>,
   holders: Map<Place, Holder>,
+  // Each name that misfits are being set aside under, and the field that they come from.
+  aside_names: Map<Text, Text> = Map(),
 }
   claim 0 <= @version <= last_version
 
@@ -97,6 +109,26 @@ pub type Layout {
     }
   }
 
+  // Misfits are set aside in a place of their own, under a name that nothing else has.
+  claim every name, field in @fields {
+    if field.target is some(target) and target.aside is some(aside) {
+      @holders.get(aside.place) == :field(name)
+        and aside.place != field.place
+        and aside.place != target.place
+        and can_keep(@columns, aside.place, field.aside_definition())
+        and @aside_names.get(aside.name) == name
+        and not field.stops_at_misfits()
+    }
+  }
+
+  claim every aside_name, name in @aside_names {
+    not @fields.has(aside_name)
+      and @fields.get(name) is some(field)
+      and field.target is some(target)
+      and target.aside is some(aside)
+      and aside.name == aside_name
+  }
+
   // Nothing would ever free a place that was held for a field which doesn't use it.
   claim every place, holder in @holders {
     if holder is :field(name) { @fields.get(name) is some(field) and field.occupies(place) }
@@ -125,7 +157,9 @@ pub type Layout {
   claim every pub method except [add_column] { identical(@columns, old @columns) }
 
   // Fields keep their order.
-  claim every pub method except [add, remove, rename] { @fields.keys() == (old @fields).keys() }
+  claim every pub method except [add, finish_move, remove, rename] {
+    @fields.keys() == (old @fields).keys()
+  }
 
   // Only a confirmation frees a place, or ends its wait.
   claim every pub method except [confirm_cleared] {
@@ -156,7 +190,10 @@ pub type Layout {
   }
 
 // Reading a layout tests the claims above, so a damaged one is refused.
-pub Layout is Json { is_saved = true }
+pub Layout is Json {
+  is_saved = true
+  omits_defaults = true
+}
 
 // This runs whenever a layout is read, so it doesn't compare each pair of names.
 fn has_distinct_names(columns: Map<Text, Column>) -> Bool {
@@ -244,7 +281,7 @@ pub fn Layout.add_column(edit self, column: Column) fails Problem {
 // Adds a field, and returns the place that it was given.
 pub fn Layout.add(edit self, name: Str, definition: Definition) -> Place fails Problem {
   claim fails
-    == ((old @fields).has(name)
+    == ((old self).is_taken(name)
       or (old self).best_place(definition) is none
       or old @version == last_version)
   claim if succeeds { (old self).best_place(definition) == result }
@@ -258,7 +295,7 @@ pub fn Layout.add(edit self, name: Str, definition: Definition) -> Place fails P
     other == name or @fields.get(other) == (old @fields).get(other)
   }
 
-  if @fields.has(name) { fail Problem.duplicate_field(name) }
+  if @is_taken(name) { fail Problem.duplicate_field(name) }
   place = @best_place(definition) else fail Problem.no_indexed_column(name)
   @advance_version()
   @holders[place] = :field(name)
@@ -271,7 +308,7 @@ pub fn Layout.rename(edit self, name: Str, new_name: Str) fails Problem {
   claim succeeds
     == ((old @fields).get(name) is some(field)
       and field.target is none
-      and (new_name == name or (not (old @fields).has(new_name) and old @version < last_version)))
+      and (new_name == name or (not (old self).is_taken(new_name) and old @version < last_version)))
   claim if fails { identical(self, old self) }
   claim if succeeds {
     every other: Text {
@@ -292,7 +329,7 @@ pub fn Layout.rename(edit self, name: Str, new_name: Str) fails Problem {
 
   place = @resting_field(name).place
   if new_name == name { return }
-  if @fields.has(new_name) { fail Problem.duplicate_field(new_name) }
+  if @is_taken(new_name) { fail Problem.duplicate_field(new_name) }
   @advance_version()
   @holders[place] = :field(new_name)
   @fields = with_key_renamed(@fields, name, new_name)
@@ -320,6 +357,17 @@ fn with_key_renamed(fields: Map<Text, Field>, name: Str, new_name: Str) -> Map<T
 
 pub fn Layout.field(self, name: Str) -> Field fails Problem {
   @fields.get(name) else fail Problem.unknown_field(name)
+}
+
+// Says whether a field has this name, or will have when a move is finished.
+pub fn Layout.is_taken(self, name: Str) -> Bool {
+  // The other claims rely on this function.
+  claim result
+    == (@fields.has(name) or any _, field in @fields {
+      field.target is some(target) and target.aside is some(aside) and aside.name == name
+    })
+
+  @fields.has(name) or @aside_names.has(name)
 }
 
 pub fn Layout.is_free(self, place: Place) -> Bool { not @holders.has(place) }

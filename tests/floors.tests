@@ -19,6 +19,12 @@ pub fn replacing(pairs: [(Value, Value?)]) -> Plan {
   Plan { replacements: pairs.map(((from, to)) => Replacement { from, to }) }
 }
 
+pub const plan_p = Plan {
+  ..replacing([(:text("n/a"), none), (:text("ground"), :integer(0))]),
+  trims: true,
+  misfits: :set_aside("floor_old"),
+}
+
 pub data Table { layout: Layout, rows: List<Row> }
 
 pub fn floor_table() -> Table {

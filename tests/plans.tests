@@ -66,6 +66,7 @@ test "a plan that makes no sense is refused, saying why" {
   (plan, problem) = each<(Plan, Problem)>(
     (replacing([(:text("n/a"), none), (:text("n/a"), none)]), Problem.listed_twice(:text("n/a"))),
     (replacing([(:text("n/a"), :text("0"))]), :bad_replacement(:text("0"))),
+    (Plan { misfits: :set_aside("floor") }, :duplicate_field("floor")),
     (replacing([(:integer(5), none)]), :never_matches(:integer(5))),
     (replacing([(:text("not available"), none)]), :never_matches(:text("not available"))),
     (Plan { ..replacing([(:text(" tbd"), none)]), trims: true }, :never_matches(:text(" tbd"))),

@@ -203,3 +203,47 @@ test "a saved plan can't write a value of the wrong kind, or over the old values
   damaged = each(saved_plan.replace(`{"integer":1}`, `{"text":"1"}`), in_place)
   expect json.decode<Layout>(damaged) fails json.Error { .. }
 }
+
+const saved_aside_parts: List<Text> = [
+  `{"tenant":"acme","version":4,"columns":{"d1":{"name":"d1","kind":"date","is_indexed":false}},`,
+  `"fields":{"size":{"definition":{"kind":"long_text","is_searchable":false},`,
+  `"place":{"overflow":"f2"},"target":{"definition":{"kind":"date","is_searchable":false},`,
+  `"place":{"column":"d1"},"since":3,"aside":{"name":"old","place":{"overflow":"f4"}}},`,
+  `"conversion":{"trims":false,"replacements":[],"stops_at_misfits":false}}},"holders":[`,
+  `[{"overflow":"f2"},{"field":"size"}],[{"column":"d1"},{"field":"size"}],`,
+  `[{"overflow":"f4"},{"field":"size"}]],"aside_names":{"old":"size"}}`,
+]
+
+const saved_aside: Text = saved_aside_parts.join("")
+
+test "the field that misfits are set aside in is saved with its layout and its job" {
+  var layout = Layout.new("acme", [Column { name: "d1", kind: :date }])
+  _ = layout.add("size", plain(:long_text))
+  move = layout.change("size", plain(:date), Plan { misfits: :set_aside("old") })
+  expect json.encode(layout) == saved_aside
+  expect json.decode<Move>(json.encode(json.decode<Layout>(saved_aside).moves()[0])) == move
+}
+
+test "a saved layout can't set misfits aside in a place or under a name that isn't their own" {
+  unheld = saved_aside.replace(`,[{"overflow":"f4"},{"field":"size"}]`, "")
+  damaged = each(
+    unheld,
+    unheld.replace("f4", "f2"),
+    unheld.replace(`{"overflow":"f4"}`, `{"column":"d1"}`),
+    saved_aside.replace(`"old"`, `"size"`),
+    saved_aside.replace(`{"old":"size"}`, `{}`),
+    saved_aside.replace(`{"old":"size"}`, `{"old":"size","other":"size"}`),
+  )
+  expect json.decode<Layout>(damaged) fails json.Error { .. }
+}
+
+test "setting aside takes two versions, and changes nothing if only one is left" {
+  plan = Plan { misfits: :set_aside("old") }
+  var layout = json.decode<Layout>(saved_at(last_version - 1))
+  expect layout.change("desk", plain(:date), plan) fails :out_of_versions
+  expect json.encode(layout) == saved_at(last_version - 1)
+
+  layout = json.decode<Layout>(saved_at(last_version - 2))
+  _ = layout.change("desk", plain(:date), plan)
+  expect layout.version == last_version
+}
