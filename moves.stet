@@ -47,13 +47,7 @@ pub fn Layout.change(edit self, name: Str, definition: Definition, plan: Plan = 
     }
   }
 
-  claim if succeeds {
-    if @fields[name].conversion is some(conversion) {
-      plan != Plan {} and conversion.follows(plan)
-    } else {
-      plan == Plan {}
-    }
-  }
+  claim if succeeds { @fields[name].follows(plan) }
 
   // Misfits are set aside just if the plan says so, where a field that was added next would go.
   claim if succeeds and result is some(move) {
@@ -97,6 +91,11 @@ pub spec fn Layout.can_change(self, name: Str, definition: Definition, plan: Pla
     and (not definition.is_searchable
       or (plan == Plan {} and @may_stay(field, definition))
       or @has_column_for(definition))
+}
+
+pub spec fn Field.follows(self, plan: Plan) -> Bool {
+  conversion = @conversion else return plan == Plan {}
+  plan != Plan {} and conversion.follows(plan)
 }
 
 // Says whether a field's values would keep their form, and its place suits the new definition.

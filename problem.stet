@@ -16,6 +16,7 @@ pub type Problem =
   | bad_replacement(Value)
   | not_pending
   | out_of_versions
+  | too_many_rows
 
 Problem is Shown {
   fn text(self) -> Text {
@@ -35,6 +36,7 @@ Problem is Shown {
         "the plan's new value \"{value}\" is of the wrong kind, or too long"
       :not_pending => "that job has already ended, or belongs to another tenant"
       :out_of_versions => "the layout's version can go no higher, so it was probably damaged"
+      :too_many_rows => "the preview's count of rows can go no higher"
     }
   }
 }

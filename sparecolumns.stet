@@ -7,7 +7,7 @@ pub module
 
 must not panic
 
-part cleanups, improving, moves, records
+part cleanups, improving, moves, previews, records
 
 import json { Json }
 import ./placement

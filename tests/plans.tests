@@ -44,6 +44,10 @@ test "a searchable field can't have a plan unless another indexed column is free
   var layout = Layout.new("acme", columns)
   _ = layout.add("floor", searchable(:text(10)))
   before = json.encode(layout)
+  expect layout.preview("floor", searchable(:text(4)), Plan {
+    misfits: :drop,
+  }) fails :no_indexed_column("floor")
+
   expect layout.change("floor", searchable(:text(4)), Plan {
     misfits: :drop,
   }) fails :no_indexed_column("floor")
@@ -71,9 +75,10 @@ test "a plan that makes no sense is refused, saying why" {
     (replacing([(:text("not available"), none)]), :never_matches(:text("not available"))),
     (Plan { ..replacing([(:text(" tbd"), none)]), trims: true }, :never_matches(:text(" tbd"))),
   )
-  var layout = floor_table().layout, refusal: Problem? = none
-  _ = layout.change("floor", plain(:integer), plan) catch e { refusal = e }
-  expect refusal == problem
+  var layout = floor_table().layout, refusals = List<Problem>()
+  _ = layout.preview("floor", plain(:integer), plan) catch e { refusals.push(e) }
+  _ = layout.change("floor", plain(:integer), plan) catch e { refusals.push(e) }
+  expect refusals == [problem, problem]
   expect json.encode(layout) == json.encode(floor_table().layout)
 }
 

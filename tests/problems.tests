@@ -34,6 +34,7 @@ test "each problem has its own message" {
     (:bad_replacement(:integer(0)), `the plan's new value "0" is of the wrong kind, or too long`),
     (:not_pending, "that job has already ended, or belongs to another tenant"),
     (:out_of_versions, "the layout's version can go no higher, so it was probably damaged"),
+    (:too_many_rows, "the preview's count of rows can go no higher"),
   )
   expect "{problem}" == message
 }

@@ -110,6 +110,7 @@ test "a layout at the last version can be saved and read, and refuses every chan
   expect layout.add("new", plain(:date)) fails :out_of_versions
   expect layout.rename("desk", "seat") fails :out_of_versions
   expect layout.change("desk", plain(each(:integer, :date))) fails :out_of_versions
+  expect layout.preview("desk", plain(each(:integer, :date))) fails :out_of_versions
   expect layout.improve("due") fails :out_of_versions
   expect layout.improve_all().is_empty()
   expect layout.remove("desk") fails :out_of_versions
