@@ -2,12 +2,24 @@
 // and knows nothing of columns. Jobs advance a row at a time, among writes and other changes.
 import json
 import random
-import sparecolumns { Cleanup, Column, Definition, Kind, Layout, Move, Place, Record, Row, Value }
+import sparecolumns {
+  Cleanup, Column, Definition, Kind, Layout, Move, Outcome, Place, Plan, Record, Replacement, Row,
+  Value,
+}
 
 const row_count = 3
 const names: List<Text> = ["a", "b", "c", "d"]
 const kinds: List<Kind> = [:text(1), :text(2), :long_text, :integer]
-const samples: List<Value> = [:text("7"), :text("42"), :text("x"), :integer(7), :integer(42)]
+
+const samples: List<Value> = [
+  :text("7"),
+  :text("42"),
+  :text("x"),
+  :text(" 7"),
+  :text("x "),
+  :integer(7),
+  :integer(42),
+]
 
 // There are few, so that they're fought over and reused.
 const columns: List<Column> = [
@@ -33,6 +45,32 @@ fn model_convert(value: Value, kind: Kind) -> Value? {
   }
 }
 
+fn model_tidy(value: Value, plan: Plan) -> Value {
+  if plan.trims and value is :text(text) { :text(text.replace(" ", "")) } else { value }
+}
+
+// The ticket's steps, for a sample. Its spaces are all at its ends.
+fn model_outcome(value: Value?, kind: Kind, plan: Plan) -> Outcome {
+  tidied = model_tidy(value else return :empty, plan)
+  for replacement in plan.replacements {
+    if replacement.from == tidied { return :replaced(replacement.to) }
+  }
+
+  if model_convert(tidied, kind) is some(to) { :converted(to) } else { :misfit(tidied) }
+}
+
+fn model_fits(value: Value, kind: Kind) -> Bool { model_convert(value, kind) == value }
+
+fn model_allows(plan: Plan, from: Kind, to: Kind) -> Bool {
+  plan.replacements.all(replacement => {
+    plan.replacements.count(other => other.from == replacement.from) == 1
+      and samples.any(
+        value => model_fits(value, from) and model_tidy(value, plan) == replacement.from
+      )
+      and (replacement.to.map(value => model_fits(value, to)) else true)
+  })
+}
+
 // A job, and the rows that it has been run on.
 data Progress<Job: Owned> { job: Job, rows_done: Set<Int> = Set() }
 
@@ -43,6 +81,8 @@ data World {
   definitions: Map<Text, Definition> = Map(),
   records: List<Record>,
   moves: List<Progress<Move>> = [],
+  // The plans of the moves, by field.
+  plans: Map<Text, Plan> = Map(),
   cleanups: List<Progress<Cleanup>> = [],
   ended_moves: List<Move> = [],
   ended_cleanups: List<Cleanup> = [],
@@ -52,6 +92,43 @@ fn World.any_name(edit self) -> Text { names[@rng.below(names.size)] }
 
 fn World.any_definition(edit self) -> Definition {
   Definition { kind: kinds[@rng.below(kinds.size)], is_searchable: @rng.below(3) == 0 }
+}
+
+fn World.any_plan(edit self) -> Plan {
+  var plan = Plan { trims: @rng.below(2) == 0 }
+  for _ in 0..@rng.below(3) {
+    from = samples[@rng.below(samples.size)]
+    plan.replacements.push(Replacement { from, to: samples.get(@rng.below(samples.size * 2)) })
+  }
+
+  plan.misfits = match @rng.below(4) {
+    0 => :stop
+    1 => :drop
+    else => :set_aside(@any_name())
+  }
+
+  plan
+}
+
+fn World.is_taken(self, name: Str) -> Bool {
+  @definitions.has(name) or @plans.any((_, plan) => plan.misfits == :set_aside(name))
+}
+
+// Says whether the field is moving, and this value would stop it.
+fn World.is_stopped_by(self, name: Str, value: Value?) -> Bool {
+  kind = @moves[@move_of(name) else return false].job.to.definition.kind
+  @plans[name].misfits is :stop and model_outcome(value, kind, @plans[name]) is :misfit(_)
+}
+
+fn World.start(edit self, job: Move, plan: Plan) {
+  @moves.push(Progress { job })
+  @plans[job.field] = plan
+}
+
+fn World.end(edit self, index: Int) {
+  job = @moves.remove(index).job
+  @plans.swap_remove(job.field)
+  @ended_moves.push(job)
 }
 
 fn World.move_of(self, name: Str) -> Int? { @moves.find_where(move => move.job.field == name) }
@@ -66,11 +143,11 @@ fn World.add(edit self) {
   name = @any_name()
   definition = @any_definition()
   _ = @layout.add(name, definition) catch _ {
-    expect @definitions.has(name) or definition.is_searchable
+    expect @is_taken(name) or definition.is_searchable
     return
   }
 
-  expect not @definitions.has(name)
+  expect not @is_taken(name)
   @definitions[name] = definition
 }
 
@@ -78,14 +155,19 @@ fn World.remove(edit self) {
   name = @any_name()
   if @definitions.swap_remove(name) is none { return }
   @queue(@layout.remove(name))
-  if @move_of(name) is some(at) { @ended_moves.push(@moves.remove(at).job) }
+  if @move_of(name) is some(at) { @end(at) }
   for edit record in @records { record.swap_remove(name) }
 }
 
 fn World.rename(edit self) {
   name = @any_name()
   new_name = @any_name()
-  if not @is_resting(name) or @definitions.has(new_name) { return }
+  if not @is_resting(name) or new_name == name { return }
+  if @is_taken(new_name) {
+    expect @layout.rename(name, new_name) fails :duplicate_field(_)
+    return
+  }
+
   @layout.rename(name, new_name)
   if @definitions.swap_remove(name) is some(definition) { @definitions[new_name] = definition }
   for edit record in @records {
@@ -93,16 +175,26 @@ fn World.rename(edit self) {
   }
 }
 
-fn World.change(edit self) {
+fn World.change(edit self, plan: Plan) {
   name = @any_name()
   definition = @any_definition()
-  started = @layout.change(name, definition) catch _ {
-    expect not @is_resting(name) or definition.is_searchable
+  is_sound = @is_resting(name)
+    and model_allows(plan, @definitions[name].kind, definition.kind)
+    and not (plan.misfits is :set_aside(aside) and @is_taken(aside))
+  var preview = @layout.preview(name, definition, plan) catch _ {
+    expect not is_sound or definition.is_searchable
+    expect @layout.change(name, definition, plan) fails _
     return
   }
 
-  expect @is_resting(name)
-  if started is some(job) { @moves.push(Progress { job }) } else { @definitions[name] = definition }
+  expect is_sound
+  for at, row in @rows {
+    expect preview.add(row) == model_outcome(@records[at].get(name), definition.kind, plan)
+  }
+
+  started = @layout.change(name, definition, plan)
+  expect plan == Plan {} or (started is some(job) and job.to.place != job.from)
+  if started is some(job) { @start(job, plan) } else { @definitions[name] = definition }
 }
 
 fn World.write(edit self) {
@@ -116,13 +208,7 @@ fn World.write(edit self) {
     return
   }
 
-  next_kind = if @move_of(name) is some(i) {
-    @moves[i].job.to.definition.kind
-  } else {
-    definition.kind
-  }
-
-  if model_convert(value, definition.kind) != value or model_convert(value, next_kind) is none {
+  if not model_fits(value, definition.kind) or @is_stopped_by(name, value) {
     expect @layout.set(edit @rows[at], name, value) fails _
     return
   }
@@ -135,8 +221,21 @@ fn World.write(edit self) {
 fn World.rewrite(edit self) {
   at = @rng.below(row_count)
   @rows[at] = @layout.to_row(@records[at]) catch :cannot_convert(name) {
-    expect @move_of(name) is not none
+    expect @is_stopped_by(name, @records[at].get(name))
     return
+  }
+}
+
+fn model_finish(edit record: Record, name: Str, kind: Kind, plan: Plan) {
+  value = record.swap_remove(name) else return
+  match model_outcome(value, kind, plan) {
+    :converted(to) | :replaced(some(to)) => record[name] = to
+    :empty | :replaced(none) => {}
+    :misfit(_) => match plan.misfits {
+      :stop => panic("a bad value got past the copy")
+      :drop => {}
+      :set_aside(aside) => record[aside] = value
+    }
   }
 }
 
@@ -147,18 +246,20 @@ fn World.advance_move(edit self) {
   kind = move.to.definition.kind
   if @moves[index].rows_done.size == row_count {
     @queue(@layout.finish_move(move))
-    @ended_moves.push(@moves.remove(index).job)
-    @definitions[move.field] = move.to.definition
-    for edit record in @records {
-      value = record.get(move.field) else continue
-      record[move.field] = model_convert(value, kind) else panic("a bad value got past the copy")
+    plan = @plans[move.field]
+    @end(index)
+    if plan.misfits is :set_aside(aside) {
+      @definitions[aside] = Definition { kind: @definitions[move.field].kind }
     }
+
+    @definitions[move.field] = move.to.definition
+    for edit record in @records { model_finish(edit record, move.field, kind, plan) }
 
     return
   }
 
   at = @rng.below(row_count)
-  if @records[at].get(move.field) is some(value) and model_convert(value, kind) is none {
+  if @is_stopped_by(move.field, @records[at].get(move.field)) {
     expect @layout.copy_value(edit @rows[at], move) fails :cannot_convert(_)
   } else {
     @layout.copy_value(edit @rows[at], move)
@@ -168,9 +269,8 @@ fn World.advance_move(edit self) {
 
 fn World.cancel_move(edit self) {
   index = @move_of(@any_name()) else return
-  move = @moves.remove(index).job
-  @queue(@layout.cancel_move(move))
-  @ended_moves.push(move)
+  @queue(@layout.cancel_move(@moves[index].job))
+  @end(index)
 }
 
 fn World.advance_cleanup(edit self) {
@@ -200,18 +300,19 @@ fn World.repeat_ended_jobs(edit self) {
 }
 
 fn World.step(edit self) {
-  match @rng.below(40) {
+  match @rng.below(46) {
     0..=1 => @add()
     2 => @remove()
     3 => @rename()
-    4..=5 => @change()
-    6 => for job in @layout.improve_all() { @moves.push(Progress { job }) }
+    4..=5 => @change(Plan {})
+    6 => for job in @layout.improve_all() { @start(job, Plan {}) }
     7 => @cancel_move()
     8 => @repeat_ended_jobs()
     9 => @layout = json.decode<Layout>(json.encode(@layout))
     10 => @rewrite()
     11..=21 => @write()
     22..=30 => @advance_move()
+    31..=34 => @change(@any_plan())
     else => @advance_cleanup()
   }
 }
@@ -228,6 +329,7 @@ fn World.check(self) {
     expect field.place is :column(_) or not field.definition.is_searchable
     taken.push(field.place)
     if field.target is some(target) and target.place != field.place { taken.push(target.place) }
+    if field.target is some(target) and target.aside is some(aside) { taken.push(aside.place) }
   }
 
   // No place is shared, and no column is held for nothing.
