@@ -22,6 +22,11 @@ pub type Outcome = empty | converted(Value) | replaced(Value?) | misfit(Value)
 
 // Returns the value that the changed field has.
 pub fn Outcome.new_value(self) -> Value? {
+  // The other claims rely on this function.
+  claim every value: Value {
+    (result == value) == (self == :converted(value) or self == :replaced(value))
+  }
+
   match self {
     :converted(value) => value
     :replaced(value) => value
@@ -117,5 +122,20 @@ fn Conversion.tidy(self, value: Value) -> Value {
 const blanks = ascii_set(" \t\r\n")
 
 pub fn trimmed(value: Value) -> Value {
+  claim if value is :text(text) {
+    result is :text(kept) and is_trimmed_from(kept.bytes, text.bytes)
+  } else {
+    result == value
+  }
+
   if value is :text(text) { :text(text.trim_chars(blanks)) } else { value }
 }
+
+// Says whether `kept` is all of `text` but the blanks at its ends.
+pub spec fn is_trimmed_from(kept: [u8], text: [u8]) -> Bool {
+  last = text.find_last_where(byte => not is_blank(byte)) else return kept.size == 0
+  first = text.find_where(byte => not is_blank(byte)) else return false
+  first <= last and kept == text[first..last + 1]
+}
+
+pub spec fn is_blank(byte: u8) -> Bool { byte is ' ' | '\t' | '\r' | '\n' }

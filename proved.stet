@@ -4,7 +4,10 @@
 // expect to read. Each method makes the real call, and has to keep the claims below. No call looks
 // at more than one row, so what holds for this row holds for all of them.
 import json
-import ./sparecolumns { Cleanup, Column, Definition, Layout, Move, Place, Record, Row, Value }
+import ./plans { trimmed }
+import ./sparecolumns {
+  Cleanup, Column, Definition, Field, Kind, Layout, Move, Outcome, Place, Plan, Record, Row, Value,
+}
 
 pub type History {
   layout: Layout,
@@ -31,17 +34,15 @@ pub type History {
   // Work that a job has done stays done.
   claim every move in @copied {
     move.to.since <= @layout.version
-      and if @layout.is_running(move) { is_copied(@row, move) } else { true }
+      and if @layout.is_running(move) { is_copied(@row, @layout.fields[move.field]) } else { true }
   }
   claim every cleanup in @cleared {
     cleanup.since <= @layout.version
       and if @layout.is_waiting_for(cleanup) { @row.at(cleanup.place) is none } else { true }
   }
 
-spec fn is_copied(row: Row, move: Move) -> Bool {
-  value = row.at(move.from) else return row.at(move.to.place) is none
-  row.at(move.to.place) is not none
-    and row.at(move.to.place) == value.convert(move.to.definition.kind)
+spec fn is_copied(row: Row, field: Field) -> Bool {
+  field.can_carry(row.at(field.place)) and field.is_carried(row, row.at(field.place))
 }
 
 // Starts from an empty row, which may be inserted at any time. The jobs that are under way may have
@@ -85,8 +86,8 @@ pub fn History.replace_row(edit self, record: Record) {
   @expected = record
 }
 
-pub fn History.change(edit self, name: Str, definition: Definition) {
-  _ = @layout.change(name, definition)
+pub fn History.change(edit self, name: Str, definition: Definition, plan: Plan) {
+  _ = @layout.change(name, definition, plan)
 }
 
 pub fn History.improve(edit self, name: Str) { _ = @layout.improve(name) }
@@ -99,10 +100,22 @@ pub fn History.copy_value(edit self, move: Move) {
 }
 
 pub fn History.finish_move(edit self, move: Move) {
+  // A value is gone only if it's been set aside as it was, or its plan replaces it or drops
+  // misfits.
+  claim if (old @expected).get(move.field) is some(value) and not @expected.has(move.field) {
+    (move.to.aside is some(aside) and @expected.get(aside.name) == value)
+      or ((old @layout).fields[move.field].conversion is some(conversion)
+        and (conversion.replacements.has(if conversion.trims { trimmed(value) } else { value })
+          or (move.to.aside is none and not conversion.stops_at_misfits)))
+  }
+
   if not @copied.has(move) { return }
+  field = @layout.field(move.field)
   _ = @layout.finish_move(move)
-  value = @expected.get(move.field) else return
-  if value.convert(move.to.definition.kind) is some(converted) { @expected[move.field] = converted }
+  value = @expected.swap_remove(move.field) else return
+  outcome = field.outcome(value, move.to.definition.kind)
+  if outcome.new_value() is some(converted) { @expected[move.field] = converted }
+  if outcome is :misfit(_) and move.to.aside is some(aside) { @expected[aside.name] = value }
 }
 
 pub fn History.cancel_move(edit self, move: Move) { _ = @layout.cancel_move(move) }
@@ -114,6 +127,66 @@ pub fn History.clear(edit self, cleanup: Cleanup) {
 
 pub fn History.confirm_cleared(edit self, cleanup: Cleanup) {
   if @cleared.has(cleanup) { @layout.confirm_cleared(cleanup) }
+}
+
+// Previews a change on one row, and then makes it. Returns what the preview said, and whether the
+// row stopped the copy.
+pub fn preview_and_change(
+  edit layout: Layout,
+  edit row: Row,
+  name: Str,
+  definition: Definition,
+  plan: Plan,
+) -> (Outcome, Bool) {
+  proved require layout.fields.get(name) is some(field)
+    and if row.at(field.place) is some(value) { field.definition.kind.accepts(value) } else { true }
+
+  spec written = (old layout).value_in(old row, name)
+  claim if succeeds { is_outcome_of(result.0, plan, written, definition.kind) }
+  claim if succeeds {
+    result.1 == (result.0 is :misfit(_) and plan.misfits is :stop)
+  }
+
+  claim if succeeds {
+    layout.value_in(row, name) == if result.1 { written } else { result.0.new_value() }
+  }
+
+  claim if succeeds and plan.misfits is :set_aside(aside) {
+    layout.value_in(row, aside) == if result.0 is :misfit(_) { written } else { none }
+  }
+
+  claim if (old layout).can_change(name, definition, plan)
+      and old row.tenant == old layout.tenant
+      and old layout.version < sparecolumns.last_version - 2 {
+    succeeds
+  }
+
+  var preview = layout.preview(name, definition, plan)
+  outcome = preview.add(row)
+  move = layout.change(name, definition, plan) else return (outcome, false)
+  layout.copy_value(edit row, move) catch :cannot_convert(_) { return (outcome, true) }
+  _ = layout.finish_move(move)
+  (outcome, false)
+}
+
+// A plan's steps, in terms of the plan as its caller wrote it.
+pub spec fn is_outcome_of(outcome: Outcome, plan: Plan, value: Value?, kind: Kind) -> Bool {
+  given = value else return outcome is :empty
+  tidied = if plan.trims { trimmed(given) } else { given }
+  is_listed = any listed in plan.replacements { listed.from == tidied }
+  match outcome {
+    :empty => false
+    :replaced(to) => any listed in plan.replacements { listed.from == tidied and listed.to == to }
+    :converted(to) => not is_listed and tidied.convert(kind) == to
+    :misfit(misfit) => not is_listed and tidied.convert(kind) is none and misfit == tidied
+  }
+}
+
+// Unless misfits stop it, a move never keeps a record from being saved.
+pub proof fn any_old_value_can_be_saved(layout: Layout, name: Text, plan: Plan, value: Value) {
+  require layout.fields.has(name), layout.fields[name].follows(plan), plan.misfits is not :stop
+
+  claim layout.can_write(name, value) == layout.fields[name].definition.kind.accepts(value)
 }
 
 // The rest say what must never be true of a layout, without using the rules that place its fields.
@@ -135,6 +208,13 @@ pub proof fn columns_hold_their_values(layout: Layout, name: Text, column: Text,
 
   spec field = layout.fields[name]
   claim if field.place == :column(column) and field.definition.kind.accepts(value) {
+    layout.columns[column].kind.accepts(value)
+  }
+
+  claim if field.target is some(target)
+      and target.aside is some(aside)
+      and aside.place == :column(column)
+      and field.definition.kind.accepts(value) {
     layout.columns[column].kind.accepts(value)
   }
 

@@ -66,8 +66,26 @@ pub fn Layout.to_row(self, record: Record) -> Row fails Problem {
     every name: Text { @value_in(result, name) == record.get(name) }
   }
 
+  // A new row needs no job: each move's work is done on it, and no place has leftovers.
+  claim if succeeds {
+    every name, field in @fields { field.is_carried(result, record.get(name)) }
+  }
+
+  claim if succeeds {
+    every place: Place {
+      result.at(place) is none or any _, field in @fields { field.occupies(place) }
+    }
+  }
+
   var row = Row { tenant: @tenant }
-  for name, value in record { @set(edit row, name, value) }
+  for name, value in record {
+    invariant every other, field in @fields {
+      field.is_carried(row, if _rest.has(other) { none } else { record.get(other) })
+    }
+
+    @set(edit row, name, value)
+  }
+
   row
 }
 

@@ -174,6 +174,15 @@ pub type Layout {
     }
   }
 
+  // A move keeps the plan that it started with.
+  claim every pub method {
+    every move: Move {
+      if @is_running(move) and (old self).is_running(move) {
+        @fields[move.field] == (old @fields)[move.field]
+      }
+    }
+  }
+
   // A job that starts is dated after every earlier one, so one that has ended never comes back.
   claim every pub method {
     every move: Move {
