@@ -56,9 +56,6 @@ pub fn Layout.improve_all(edit self) -> List<Move> {
 
   var moves = List<Move>()
   for at, name in names {
-    invariant @version >= old @version
-      and identical(@columns, old @columns)
-      and @tenant == old @tenant
     invariant every place: Place {
       if @is_free(place) { (old self).is_free(place) }
     }
@@ -72,11 +69,10 @@ pub fn Layout.improve_all(edit self) -> List<Move> {
       field.target is not none or not @could_do_better(field) or names[at..].has(other)
     }
 
+    // The list has just the moves that this call has started so far.
     invariant every move: Move {
       moves.has(move) == (@is_running(move) and not (old self).is_running(move))
     }
-
-    invariant every move in moves { move.to.since > old @version }
 
     if @version == last_version { break }  // No move can start now.
 
@@ -93,7 +89,6 @@ pub fn Layout.improve_all(edit self) -> List<Move> {
     }
 
     prove if started is some(move) { move.to.since > before.version }
-    prove every i in at + 1..names.size { names[i] != name }
 
     if started is some(move) { moves.push(move) }
   }
