@@ -23,14 +23,11 @@
 - Fields stay in the order that they were added. Among equal columns, the first that was listed is used.
 - A value converts by its spelling: 12 and "12", 12 and 12.0, "1.50" and 1.5, true and "true", and a date and "2027-01-08". Text such as "007", "+44" or "" isn't a number, 1 and "TRUE" aren't booleans, and "2027-01-08T09:30" isn't a date.
 - Without a plan, lengthening a field or changing whether it's searchable takes effect at once if its place allows it. Shortening one is a move that stays in place, in a column or in overflow, and checks the values. If it's also made searchable and its place has no index, it moves.
-- A change with a plan always moves the field to where a new field would go, and is refused if there's no such place. A plan that asks for nothing is the same as none, but one that only trims counts, even if the field isn't a text.
-- A plan trims a text of spaces, tabs, carriage returns and line feeds, then replaces an exact match once, and converts any other value. One that can't be converted is a misfit, which stops the copy or write, is dropped, or is set aside.
-- A plan is refused if an old value is listed twice, doesn't fit the old kind or is one that trimming would change, if a new value doesn't fit the new kind, or if the set-aside name is taken.
-- Kinds that share no value, such as integer and boolean, are bridged by replacements. Without them the move starts, and every value is a misfit.
+- A plan that asks for nothing is the same as none, but one that only trims counts, even if the field isn't a text.
+- Without replacements, a change between kinds that share no value starts its move, and every value is a misfit.
 - While a field is moving, a write has to fit its old kind, and follows the plan. If misfits stop, `to_row` refuses a record whose value for it is one, even if that value hasn't changed. The field can be removed, but not changed or renamed.
-- A set-aside field appears when its move finishes, last in order, of the old kind and not searchable. It has the untrimmed value in each row whose latest value was a misfit. Its place is chosen when the move starts, after the retyped field's.
-- Until then its name is taken (`duplicate_field`), and any other call treats it as unknown. If the move is canceled or its field removed, the name is free and the place waits for a cleanup.
-- A preview is refused where the change would be, and refuses another tenant's row. It counts empty, converted, replaced and misfit rows, and lists the first 1,000 distinct misfits as trimming leaves them, with full counts: commonest first, and first met among equals.
+- A set-aside field's place is chosen when the move starts, after the retyped field's. Until the move finishes, its name is taken (`duplicate_field`), and any other call treats it as unknown. If the move is canceled or its field removed, the name is free and the place waits for a cleanup.
+- A preview refuses another tenant's row, and counts a value that stays the same as converted. It refuses any row after its 2^63 - 1st, rather than panic.
 - A better place is a column in place of overflow, or a narrower column. A field that's no longer searchable keeps its indexed column until `improve` moves it, to overflow if need be.
 - Overflow keys are never reused. They get cleanups too, so that deleted values don't stay in the rows.
 - A layout's version is 0 to 2^53 - 1. At the last one, which only a damaged layout reaches, rows can still be read and written, but every change to the layout is refused, and `improve_all` starts no move. A change that sets aside takes two versions, so it's refused at the last but one too.

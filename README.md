@@ -33,6 +33,7 @@ It prints `int_1: 12`.
 |-|-|
 | Describe the table | `Layout.new(tenant, columns)`, `add_column` |
 | Manage fields | `add`, `change`, `rename`, `remove`, and `best_place` to ask first |
+| See what a change would do | `preview`, then its `add` on every row, and its `counts` and `misfits()` |
 | Find the column to search | `field(name).place`, which is complete at every stage of a move |
 | Translate | `to_row` and `to_record`, or `set` and `get` for one field |
 | Move fields to better columns | `improve(name)`, `improve_all()` |
@@ -44,6 +45,35 @@ The kinds are `text(n)`, `long_text`, `integer`, `decimal` (64 bits, with six pl
 
 A moving field is read from its old place in its old kind, and written to both places. `finish_move` switches its place and its definition together. Layouts, jobs, rows and overflow maps can all be written with `json.encode`.
 
+## Untidy values
+`change` and `preview` take an optional `Plan`, which says what becomes of each value:
+1. If it `trims`, a text loses the spaces, tabs, carriage returns and line feeds at both ends.
+2. An exact match in `replacements` is replaced once, with a new value or with none. This is also the way between kinds that share no value, such as integer and boolean.
+3. Any other value is converted, and never rounded or cut short.
+4. One that can't be is a misfit. Misfits `:stop` the copy or the write, which is the default, or you can `:drop` them or `:set_aside(name)`.
+
+```stet
+plan = Plan {
+  trims: true,
+  replacements: [
+    Replacement { from: :text("n/a"), to: none },
+    Replacement { from: :text("ground"), to: :integer(0) },
+  ],
+  misfits: :set_aside("floor_old"),
+}
+
+var preview = layout.preview("floor", Definition { kind: :integer }, plan)
+for row in rows { _ = preview.add(row) }
+Console.print("{preview.counts.misfits} rows won't fit")
+for misfit in preview.misfits() { Console.print("{misfit.value}: {misfit.count}") }
+
+move = layout.change("floor", Definition { kind: :integer }, plan)
+```
+
+A change with a plan always moves the field to where a new one would go, so its old values stay as they are until the move is finished. Writes follow the plan meanwhile, and it's saved with the layout. Misfits that were set aside appear, untrimmed, when the move is finished, in a new last field that's of the old kind and isn't searchable. Until then they're in `move.to.aside`'s place.
+
+A preview changes nothing and keeps no rows. `add` returns the row's `Outcome`, so you can note the rows to correct. `misfits()` has the first 1,000 distinct ones that it met, as trimming leaves them, with their full counts: commonest first, and first met among equals.
+
 ## Your part
 The package can't see your rows, so its guarantees depend on these:
 - **Start with empty columns.** `Layout.new` and `add_column` take your word that none of the tenant's rows has anything in those columns, even a default, and `Layout.new` that none has anything in overflow. A new field would show whatever is there.
@@ -52,27 +82,32 @@ The package can't see your rows, so its guarantees depend on these:
 - **Save a changed layout before you use it or its jobs,** and only over the version that you loaded.
 - **Lock a row from when you read it until you write it back.** A column that a `Row` lacks is NULL, so store that too.
 - **Confirm a job only when it has covered all of the tenant's rows,** including archived ones that could come back.
+- **Start a preview again if the layout changes.** It goes on reading the place that the field had.
+- **Upgrade everything that reads a layout before you use a plan.** A release from before plans ignores one, and loses it if it saves the layout. It refuses a layout that's setting misfits aside.
 - **Store the JSON as text.** A store that sorts an object's keys, as `jsonb` does, changes the order of a layout's fields and columns. A reader that uses floats, as JavaScript's does, rounds a row's numbers of over 15 digits.
 
 ## What's proved
 For any series of calls in which you do your part (proved.stet):
-- Two live fields never share a column or an overflow key, counting the places that they're moving to, and columns whose names differ only in ASCII case.
-- A new field starts empty, whatever was deleted or moved before it.
-- A row reads as it was last written, at every stage of a move or a cleanup, and after a move is canceled. Once a move is finished, it reads as the converted value, which is of the new kind. That includes a row that was built with `to_row` after the job began, and that the job never visited.
+- Two live fields never share a column or an overflow key, counting the places that they're moving to or setting misfits aside in, and columns whose names differ only in ASCII case.
+- A new field starts empty, whatever was deleted or moved before it. A set-aside field starts with just its misfits, exactly as they were last written.
+- A row reads as it was last written, at every stage of a move or a cleanup, and after a move is canceled, whatever the plan. Once a move is finished, it reads as what the plan makes of that value, which is of the new kind. A value is gone only if the plan replaces it with none, drops it or sets it aside. That includes a row that was built with `to_row` after the job began, and that the job never visited.
 - A searchable field is always in an indexed column, and every field's column can hold its values.
+- What a preview says of a row is what the move does to it, and both follow the four steps above.
 - Layouts, jobs and rows read back from JSON as they were written.
 
 For each call:
 - **Placing.** A new field gets the narrowest free column that it may be given, and the first listed of equal ones. It goes to overflow, or is refused for want of a column, only if there is none.
-- **Changing.** `change` is refused only if the field is missing or moving, if it's to be searchable and no indexed column will do, or if the layout is at its last version. A field stays where it is if its kind is the same or only its length differs, and its place allows that. It then needs a move only if it's shortened. Any other field goes where a new one would.
+- **Changing.** `change` is refused only if the field is missing or moving, if it's to be searchable and no indexed column will do, if the layout is out of versions, or if its plan lists an old value twice, has an old value that doesn't fit the old kind or that it would trim, has a new value that doesn't fit the new kind, or sets aside under a name that's taken. `preview` is refused in just the same cases. Without a plan, a field stays where it is if its kind is the same or only its length differs, and its place allows that. It then needs a move only if it's shortened. Any other field goes where a new one would. Misfits are set aside in the narrowest unindexed column that's left for them, or else in overflow.
+- **Writing.** If a move drops misfits or sets them aside, any value of the old kind can be saved.
+- **Previewing.** Each row adds one to the right count, and to its misfit's if that's among the first 1,000. The list has each of those once, commonest first.
 - **Improving.** `improve` starts a move just when a field has a better place to go to. `improve_all` moves only such fields, each to a better place than it had, goes on until no other has a better place free, and returns the moves that it started. At the last version neither starts one.
 - **Converting.** Among texts, integers, booleans and dates, a value becomes the one of the new kind that's written in exactly the same way, and is refused only if there is none.
 - **Jobs.** A job that has ended, or is another tenant's, is refused for good, and no other job is refused as `not_pending`. A write or a job changes only its own places in a row, and a write to a moving field also does the move's work for that row. A freed place waits until its own cleanup is confirmed. `moves()` and `cleanups()` list just the pending jobs, once each, and every column is free, used by a field or has a cleanup listed.
-- Fields stay in the order that they were added, and a renamed one keeps its position.
+- Fields stay in the order that they were added, a renamed one keeps its position, and a set-aside one comes last.
 - A refused call changes nothing, and no call panics.
 
-The proofs stop at the `Row` and the `Layout` that you pass in. They don't cover your database, a column that wasn't empty, a row that you copy raw, or a job that you confirm too soon. Those that go through `improve_all` assume that std's `sort_by` works as its authors say.
+The proofs stop at the `Row` and the `Layout` that you pass in. They don't cover your database, a column that wasn't empty, a row that you copy raw, or a job that you confirm too soon. Those that go through `improve_all` or `misfits()` assume that std's sorts work as their authors say.
 
-**Checked at run time.** A layout that's read from JSON is refused if it has a shared or unsuitable place, two columns that differ only in case, a place that's held for no reason, a cleanup of a column that isn't a spare one, or a version out of range. The proofs above hold for any layout that passes. Damage that leaves a consistent layout, such as a pending cleanup that was deleted, can't be seen.
+**Checked at run time.** A layout that's read from JSON is refused if it has a shared or unsuitable place, two columns that differ only in case, a place or a name that's held for no reason, a set-aside name that's shared, a plan that would write over the old values or write one that doesn't fit, a cleanup of a column that isn't a spare one, or a version out of range. The proofs above hold for any layout that passes. Damage that leaves a consistent layout, such as a pending cleanup or a replacement that was deleted, can't be seen.
 
-**Only tested:** that a conversion to or from a decimal keeps its meaning, which field `improve_all` serves first and which of its better places each gets, which `Problem` any other refusal gives, and the exact form of the JSON. The tests also run long random histories beside a model that has no columns.
+**Only tested:** that a conversion to or from a decimal keeps its meaning, which field `improve_all` serves first and which of its better places each gets, the order of misfits that are equally common, which `Problem` any other refusal gives, and the exact form of the JSON. The tests also run long random histories beside a model that has no columns.
