@@ -1,13 +1,13 @@
 # Notes
 
 ## Open questions about the spec
-- **What if the layout changes during a preview?** Taken as: the preview goes on reading the place that the field had when it began, so the caller starts again if the version has changed. The alternative is to pass the layout with each row, and refuse once the field has changed.
+- **What if a column is altered so that it can't keep the field that's in it?** Taken as: the call is refused (`column_needed_by`), since every field has to keep its place and its definition, and rules 4 and 5 have to hold. That covers a column that would be too short, of another kind, or without the index that a searchable field needs. The caller changes, moves or removes the field first. The alternative is to start a move, which the ticket rules out.
 
 ## Rules that must always hold
 1. Two live fields of one tenant never share a column, even while one of them is moving or setting values aside.
 2. A new field never shows values that a deleted field left behind.
 3. A record reads exactly as it was written until a move finishes, and after it's canceled, whatever the plan. Once the move is finished, it reads in its new type.
-4. A searchable field is never in overflow.
+4. A searchable field is always in an indexed column, and never in overflow.
 5. A field's column can hold every value that the field accepts.
 6. A freed column waits until its own clearing is confirmed. A late or repeated job, or another tenant's, never frees or erases anything else.
 7. A call that is refused changes nothing, and no call panics.
@@ -16,6 +16,8 @@
 10. A saved layout that shares a place or a name, misplaces a field or holds a column that nothing would free is refused when it's read.
 11. With setting aside, every misfit can be read afterwards, exactly as it was written.
 12. What a preview says of a row is what the move does to it.
+13. Altering a column never changes what a record reads.
+14. A free column that was altered is handed out just as if it had been offered that way from the start.
 
 ## Other rules
 - A text's length is counted in Unicode code points.
@@ -27,9 +29,11 @@
 - Without replacements, a change between kinds that share no value starts its move, and every value is a misfit.
 - While a field is moving, a write has to fit its old kind, and follows the plan. If misfits stop, `to_row` refuses a record whose value for it is one, even if that value hasn't changed. The field can be removed, but not changed or renamed.
 - A set-aside field's place is chosen when the move starts, after the retyped field's. Until the move finishes, its name is taken (`duplicate_field`), and any other call treats it as unknown. If the move is canceled or its field removed, the name is free and the place waits for a cleanup.
+- An altered column has to keep every use that it has: a field that's in it, even one that's moving out or being shortened there, a field that's moving to it, and misfits that are being set aside in it. A move goes on even if its column is no longer the best one.
+- A column that's waiting for a cleanup can be altered in any way, and goes on waiting for the same cleanup.
 - A preview refuses another tenant's row, and counts a value that stays the same as converted. It refuses any row after its 2^63 - 1st, rather than panic.
-- A better place is a column in place of overflow, or a narrower column. A field that's no longer searchable keeps its indexed column until `improve` moves it, to overflow if need be.
+- A better place is a column in place of overflow, or a narrower column. A field that isn't searchable, because it was changed or its column gained an index, keeps its indexed column until `improve` moves it, to overflow if need be.
 - Overflow keys are never reused. They get cleanups too, so that deleted values don't stay in the rows.
-- A layout's version is 0 to 2^53 - 1. At the last one, which only a damaged layout reaches, rows can still be read and written, but every change to the layout is refused, and `improve_all` starts no move. A change that sets aside takes two versions, so it's refused at the last but one too.
+- A layout's version is 0 to 2^53 - 1. At the last one, which only a damaged layout reaches, rows can still be read and written, but every change to the layout is refused, and `improve_all` starts no move. Altering a column to what it already is still succeeds. A change that sets aside takes two versions, so it's refused at the last but one too.
 - Offered columns, the caller's rows and saved layouts are trusted. A move that's finished too soon loses the values that weren't copied.
 - Reading returns what the row holds, without checking it against the field's kind. Only writes are checked.
