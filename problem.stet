@@ -5,7 +5,9 @@ import ./values { Value }
 pub type Problem =
   | duplicate_column(Text)
   | duplicate_field(Text)
+  | unknown_column(Text)
   | unknown_field(Text)
+  | column_needed_by(Text)
   | no_indexed_column(Text)
   | does_not_fit(Text)
   | wrong_tenant(Text)
@@ -23,7 +25,10 @@ Problem is Shown {
     match self {
       :duplicate_column(name) => "there is already a column named {name}"
       :duplicate_field(name) => "there is already a field named {name}"
+      :unknown_column(name) => "there is no column named {name}"
       :unknown_field(name) => "there is no field named {name}"
+      :column_needed_by(name) =>
+        "{name} uses that column, which would be of the wrong kind, too short or unindexed for it"
       :no_indexed_column(name) => "{name} is searchable, and no indexed column that fits it is free"
       :does_not_fit(name) => "the value for {name} is of the wrong kind, or too long"
       :wrong_tenant(name) => "the row belongs to another tenant, {name}"

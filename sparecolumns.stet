@@ -60,6 +60,15 @@ pub spec fn Target.occupies(self, place: Place) -> Bool {
 
 fn Field.aside_definition(self) -> Definition { Definition { kind: @definition.kind } }
 
+// Says whether a column could still hold all that this field keeps in it, or is moving to it.
+fn Field.allows(self, column: Column) -> Bool {
+  place = Place.column(column.name)
+  if @place == place and not column.can_hold(@definition) { return false }
+  target = @target else return true
+  if target.place == place { return column.can_hold(target.definition) }
+  target.aside?.place != place or column.can_hold(@aside_definition())
+}
+
 // Why a place isn't free: the named field uses it, or it has waited for a cleanup since a version.
 type Holder = field(Text) | cleanup(Int)
 
@@ -154,7 +163,7 @@ pub type Layout {
   // Callers rely on the version to tell whether their copy is current.
   claim every pub method { @version > old @version or identical(self, old self) }
 
-  claim every pub method except [add_column] { identical(@columns, old @columns) }
+  claim every pub method except [add_column, alter_column] { identical(@columns, old @columns) }
 
   // Fields keep their order.
   claim every pub method except [add, finish_move, remove, rename] {
@@ -281,6 +290,19 @@ pub fn Layout.add_column(edit self, column: Column) fails Problem {
 
   if @columns.any((name, _) => name.equals_no_case_ascii(column.name)) {
     fail Problem.duplicate_column(column.name)
+  }
+
+  @advance_version()
+  @columns[column.name] = column
+}
+
+// Describes an offered column anew, when the table's own is altered. No field changes, so it's
+// refused if one would be left with a column that can't keep it.
+pub fn Layout.alter_column(edit self, column: Column) fails Problem {
+  current = @columns.get(column.name) else fail Problem.unknown_column(column.name)
+  if column == current { return }
+  if @holders.get(:column(column.name)) is some(:field(name)) and not @fields[name].allows(column) {
+    fail Problem.column_needed_by(name)
   }
 
   @advance_version()

@@ -21,7 +21,12 @@ test "each problem has its own message" {
   (problem, message) = each(
     (Problem.duplicate_column("t1"), "there is already a column named t1"),
     (:duplicate_field("size"), "there is already a field named size"),
+    (:unknown_column("t9"), "there is no column named t9"),
     (:unknown_field("size"), "there is no field named size"),
+    (
+      :column_needed_by("size"),
+      "size uses that column, which would be of the wrong kind, too short or unindexed for it",
+    ),
     (:does_not_fit("size"), "the value for size is of the wrong kind, or too long"),
     (:wrong_tenant("globex"), "the row belongs to another tenant, globex"),
     (:moving("size"), "size is moving, and that move has to be finished or canceled first"),

@@ -43,6 +43,12 @@ test "a layout is saved with its unfinished jobs" {
   expect loaded.moves() == layout.moves() and loaded.cleanups() == layout.cleanups()
 }
 
+test "altering a column changes only its description and the version in a saved layout" {
+  var layout = json.decode<Layout>(saved)
+  layout.alter_column(Column { name: "t1", kind: :text(20) })
+  expect json.encode(layout) == saved_at(8).replace(`{"text":9}`, `{"text":20}`)
+}
+
 test "a saved layout that breaks a rule is refused" {
   (sound, damaged) = each(
     (`"place":{"overflow":"f5"}`, `"place":{"column":"i1"}`),
@@ -107,6 +113,8 @@ test "a layout at the last version can be saved and read, and refuses every chan
   layout = json.decode<Layout>(before)
 
   expect layout.add_column(Column { name: "d2", kind: :date }) fails :out_of_versions
+  expect layout.alter_column(Column { name: "d1", kind: :integer }) fails :out_of_versions
+  expect layout.alter_column(Column { name: "d1", kind: :date }) succeeds
   expect layout.add("new", plain(:date)) fails :out_of_versions
   expect layout.rename("desk", "seat") fails :out_of_versions
   expect layout.change("desk", plain(each(:integer, :date))) fails :out_of_versions
