@@ -21,6 +21,9 @@ const samples: List<Value> = [
   :integer(42),
 ]
 
+// No two of the kinds accept the same ones of these.
+const telling_values: List<Value> = [:text("x"), :text("xx"), :text("xxx"), :integer(7)]
+
 // There are few, so that they're fought over and reused.
 const columns: List<Column> = [
   Column { name: "long", kind: :long_text },
@@ -77,6 +80,8 @@ data Progress<Job: Owned> { job: Job, rows_done: Set<Int> = Set() }
 data World {
   rng: random.Rng,
   layout: Layout,
+  // The table as it's been altered.
+  columns: List<Column> = columns,
   rows: List<Row>,
   definitions: Map<Text, Definition> = Map(),
   records: List<Record>,
@@ -195,6 +200,54 @@ fn World.change(edit self, plan: Plan) {
   started = @layout.change(name, definition, plan)
   expect plan == Plan {} or (started is some(job) and job.to.place != job.from)
   if started is some(job) { @start(job, plan) } else { @definitions[name] = definition }
+}
+
+// Lists what the fields and their moves ask of a place.
+fn World.demands_on(self, place: Place) -> List<Definition> {
+  var demands = @definitions.filter((name, _) => @layout.fields[name].place == place).values()
+  for move in @moves {
+    if move.job.to.place == place { demands.push(move.job.to.definition) }
+    if move.job.to.aside?.place == place {
+      demands.push(Definition { kind: @definitions[move.job.field].kind })
+    }
+  }
+
+  demands
+}
+
+fn model_holds(column: Column, definition: Definition) -> Bool {
+  (column.is_indexed or not definition.is_searchable)
+    and telling_values.all(
+      value => model_fits(value, column.kind) or not model_fits(value, definition.kind)
+    )
+}
+
+fn World.alter_column(edit self) {
+  at = @rng.below(@columns.size)
+  kind = kinds[@rng.below(kinds.size)]
+  column = Column { name: @columns[at].name, kind, is_indexed: @rng.below(3) == 0 }
+  version = @layout.version
+  if @demands_on(:column(column.name)).all(definition => model_holds(column, definition)) {
+    @layout.alter_column(column)
+    expect (@layout.version > version) == (column != @columns[at])
+    @columns[at] = column
+  } else {
+    expect @layout.alter_column(column) fails :column_needed_by(_)
+    expect @layout.version == version
+  }
+
+  expect @layout.columns.values() == @columns
+  @check_placing()
+}
+
+// A new field goes where it would if just the free columns had been offered, as they are now.
+fn World.check_placing(edit self) {
+  fresh = Layout.new("acme", @columns.filter(column => @layout.is_free(:column(column.name))))
+  definition = @any_definition()
+  match fresh.best_place(definition) {
+    some(:overflow(_)) => expect @layout.best_place(definition) is some(:overflow(_))
+    place => expect @layout.best_place(definition) == place
+  }
 }
 
 fn World.write(edit self) {
@@ -339,17 +392,29 @@ fn World.check(self) {
   }
 }
 
-test "rows agree with plain records throughout any history" (seed: u32) {
-  set_time_limit(120s)
-  var world = World {
+fn World.new(seed: u32) -> World {
+  World {
     rng: random.new(seed),
     layout: Layout.new("acme", columns),
     rows: List.filled(row_count, Row { tenant: "acme" }),
     records: List.filled(row_count, Record()),
   }
+}
 
+test "rows agree with plain records throughout any history" (seed: u32) {
+  set_time_limit(120s)
+  var world = World.new(seed)
   for _ in 0..600 {
     world.step()
+    world.check()
+  }
+}
+
+test "rows agree with plain records while their columns are altered" (seed: u32) {
+  set_time_limit(120s)
+  var world = World.new(seed)
+  for _ in 0..600 {
+    if world.rng.below(8) == 0 { world.alter_column() } else { world.step() }
     world.check()
   }
 }
