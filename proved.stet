@@ -61,6 +61,9 @@ pub fn History.read(self) -> Record {
 
 pub fn History.add_column(edit self, column: Column) { @layout.add_column(column) }
 
+// `expected` is left alone, so the row has to read as it did.
+pub fn History.alter_column(edit self, column: Column) { @layout.alter_column(column) }
+
 // Nothing is added to `expected`, so the new field has to be empty.
 pub fn History.add(edit self, name: Str, definition: Definition) {
   _ = @layout.add(name, definition)
@@ -187,6 +190,20 @@ pub proof fn any_old_value_can_be_saved(layout: Layout, name: Text, plan: Plan, 
   require layout.fields.has(name), layout.fields[name].follows(plan), plan.misfits is not :stop
 
   claim layout.can_write(name, value) == layout.fields[name].definition.kind.accepts(value)
+}
+
+// A new field's column depends only on how the columns are listed now and which are free. So one
+// that was altered is handed out just as if it had been offered that way.
+pub proof fn placing_ignores_history(altered: Layout, offered: Layout, definition: Definition) {
+  require altered.columns.values() == offered.columns.values()
+  require every name, _ in altered.columns {
+    altered.is_free(:column(name)) == offered.is_free(:column(name))
+  }
+
+  // Only an overflow key may differ, since it comes from the version.
+  claim altered.best_place(definition) == offered.best_place(definition)
+    or (altered.best_place(definition) is some(:overflow(_))
+      and offered.best_place(definition) is some(:overflow(_)))
 }
 
 // The rest say what must never be true of a layout, without using the rules that place its fields.

@@ -69,6 +69,23 @@ fn Field.allows(self, column: Column) -> Bool {
   target.aside?.place != place or column.can_hold(@aside_definition())
 }
 
+// The claims use this in place of `allows`, so that a slip in that one can't change both.
+pub spec fn Field.could_live_with(self, column: Column) -> Bool {
+  if @place == :column(column.name) and not suffices(column, @definition) { return false }
+  target = @target else return true
+  if target.place == :column(column.name) and not suffices(column, target.definition) {
+    return false
+  }
+
+  aside = target.aside else return true
+  aside.place != :column(column.name) or column.kind.includes(@definition.kind)
+}
+
+pub spec fn suffices(column: Column, definition: Definition) -> Bool {
+  column.kind.includes(definition.kind)
+    and if definition.is_searchable { column.is_indexed } else { true }
+}
+
 // Why a place isn't free: the named field uses it, or it has waited for a cleanup since a version.
 type Holder = field(Text) | cleanup(Int)
 
@@ -257,9 +274,12 @@ pub fn Layout.new(tenant: Str, columns: [Column]) -> Layout fails Problem {
     every _, column in result.columns { columns.has(column) }
   }
 
+  claim if succeeds { result.columns.values() == columns }
+
   var layout = Layout { tenant, version: 0, columns: Map(), fields: Map(), holders: Map() }
   for at, column in columns {
     invariant layout.version == at
+    invariant layout.columns.values() == columns[..at]
     invariant every i in 0..at { layout.columns.get(columns[i].name) == columns[i] }
     invariant every _, added in layout.columns { columns[..at].has(added) }
     invariant columns[..at].all_distinct(added => added.name.lower_ascii())
@@ -282,6 +302,7 @@ pub fn Layout.add_column(edit self, column: Column) fails Problem {
     == (old @version == last_version
       or any name, _ in old @columns { name.lower_ascii() == column.name.lower_ascii() })
   claim if succeeds { @columns.get(column.name) == column } else { identical(self, old self) }
+  claim if succeeds { @columns.values() == (old @columns).values() + [column] }
   claim every other: Text {
     other == column.name or @columns.get(other) == (old @columns).get(other)
   }
@@ -299,6 +320,23 @@ pub fn Layout.add_column(edit self, column: Column) fails Problem {
 // Describes an offered column anew, when the table's own is altered. No field changes, so it's
 // refused if one would be left with a column that can't keep it.
 pub fn Layout.alter_column(edit self, column: Column) fails Problem {
+  spec is_repeat = (old @columns).get(column.name) == column
+  claim succeeds
+    == (is_repeat
+      or ((old @columns).has(column.name)
+        and old @version < last_version
+        and every _, field in @fields { field.could_live_with(column) }))
+  claim (fails :unknown_column(_)) == not (old @columns).has(column.name)
+  claim if fails or is_repeat { identical(self, old self) } else { @version > old @version }
+
+  // The column keeps its position, and nothing else changes: no field, no job and no free place.
+  claim if succeeds {
+    @columns.values()
+      == (old @columns).values().map(was => if was.name == column.name { column } else { was })
+  }
+
+  claim identical(self, Layout { ..old self, version: @version, columns: @columns })
+
   current = @columns.get(column.name) else fail Problem.unknown_column(column.name)
   if column == current { return }
   if @holders.get(:column(column.name)) is some(:field(name)) and not @fields[name].allows(column) {
