@@ -35,5 +35,5 @@
 - A better place is a column in place of overflow, or a narrower column. A field that isn't searchable, because it was changed or its column gained an index, keeps its indexed column until `improve` moves it, to overflow if need be.
 - Overflow keys are never reused. They get cleanups too, so that deleted values don't stay in the rows.
 - A layout's version is 0 to 2^53 - 1. At the last one, which only a damaged layout reaches, rows can still be read and written, but every change to the layout is refused, and `improve_all` starts no move. Altering a column to what it already is still succeeds. A change that sets aside takes two versions, so it's refused at the last but one too.
-- Offered columns, the caller's rows and saved layouts are trusted. A move that's finished too soon loses the values that weren't copied.
+- Offered and altered columns, the caller's rows and saved layouts are trusted. A move that's finished too soon loses the values that weren't copied.
 - Reading returns what the row holds, without checking it against the field's kind. Only writes are checked.

@@ -31,7 +31,7 @@ It prints `int_1: 12`.
 ## Calls
 | To | Call |
 |-|-|
-| Describe the table | `Layout.new(tenant, columns)`, `add_column` |
+| Describe the table | `Layout.new(tenant, columns)`, `add_column`, `alter_column` |
 | Manage fields | `add`, `change`, `rename`, `remove`, and `best_place` to ask first |
 | See what a change would do | `preview`, then its `add` on every row, and its `counts` and `misfits()` |
 | Find the column to search | `field(name).place`, which is complete at every stage of a move |
@@ -44,6 +44,18 @@ It prints `int_1: 12`.
 The kinds are `text(n)`, `long_text`, `integer`, `decimal` (64 bits, with six places), `boolean` and `date`. A field gets the narrowest free column of its kind that's long enough. A searchable field gets an indexed column or is refused, and other fields get an unindexed one or overflow. A refusal is a `Problem`.
 
 A moving field is read from its old place in its old kind, and written to both places. `finish_move` switches its place and its definition together. Layouts, jobs, rows and overflow maps can all be written with `json.encode`.
+
+## Altering a column
+The cheapest way to make a field searchable or longer is to index or widen the column that it's in. Alter the table yourself, and tell the layout:
+
+```stet
+layout.alter_column(Column { name: "text_1", kind: :text(200), is_indexed: true })
+_ = layout.change("floor", Definition { kind: :text(200), is_searchable: true })  // No move.
+```
+
+`alter_column` takes the column's whole description, so leaving out `is_indexed` says that it has no index. The name has to be spelled just as it was offered, or it's refused as `unknown_column`. The column keeps its position, every field keeps its place and its definition, and no job starts or ends. A field that isn't searchable stays in a column that gains an index until it's improved. If the column is already as described, nothing changes, not even the version.
+
+It's refused as `column_needed_by(field)` if the column would be too short, of the wrong kind or without a needed index for a field that's in it, moving to it or setting misfits aside in it. Change or remove that field, or end its move, first.
 
 ## Untidy values
 `change` and `preview` take an optional `Plan`, which says what becomes of each value:
@@ -77,6 +89,7 @@ A preview changes nothing and keeps no rows. `add` returns the row's `Outcome`, 
 ## Your part
 The package can't see your rows, so its guarantees depend on these:
 - **Start with empty columns.** `Layout.new` and `add_column` take your word that none of the tenant's rows has anything in those columns, even a default, and `Layout.new` that none has anything in overflow. A new field would show whatever is there.
+- **Never let a layout promise more than the table has.** Widen or index a column before you call `alter_column`. To narrow one or drop its index, first have every tenant's layout accept that, since any of them may refuse. To change its kind, do the same, and hold off changes to fields until the table has caught up. Altering the table has to keep each live value and each NULL as it is.
 - **Build each new row with `to_row`, and write values with `set`.** To duplicate a row, use `to_row(to_record(row))`. A raw copy, such as `INSERT … SELECT` or a row from a backup, can get past a job, and then show a deleted field's value in a new field, or lose a moving one's.
 - **Use the current layout.** Read it, or check a cached one's `version`, in the same transaction as the rows. A transaction that writes rows has to keep the layout from changing until it commits, as `SELECT … FOR SHARE` does. That includes a job, and an `UPDATE` of your own should check `is_waiting_for(cleanup)` there first.
 - **Save a changed layout before you use it or its jobs,** and only over the version that you loaded.
@@ -90,13 +103,14 @@ The package can't see your rows, so its guarantees depend on these:
 For any series of calls in which you do your part (proved.stet):
 - Two live fields never share a column or an overflow key, counting the places that they're moving to or setting misfits aside in, and columns whose names differ only in ASCII case.
 - A new field starts empty, whatever was deleted or moved before it. A set-aside field starts with just its misfits, exactly as they were last written.
-- A row reads as it was last written, at every stage of a move or a cleanup, and after a move is canceled, whatever the plan. Once a move is finished, it reads as what the plan makes of that value, which is of the new kind. A value is gone only if the plan replaces it with none, drops it or sets it aside. That includes a row that was built with `to_row` after the job began, and that the job never visited.
+- A row reads as it was last written, at every stage of a move or a cleanup, after a column is altered, and after a move is canceled, whatever the plan. Once a move is finished, it reads as what the plan makes of that value, which is of the new kind. A value is gone only if the plan replaces it with none, drops it or sets it aside. That includes a row that was built with `to_row` after the job began, and that the job never visited.
 - A searchable field is always in an indexed column, and every field's column can hold its values.
 - What a preview says of a row is what the move does to it, and both follow the four steps above.
 - Layouts, jobs and rows read back from JSON as they were written.
 
 For each call:
 - **Placing.** A new field gets the narrowest free column that it may be given, and the first listed of equal ones. It goes to overflow, or is refused for want of a column, only if there is none.
+- **Altering.** `alter_column` is refused only if there's no column of just that name, if a field that uses the column couldn't be kept in it, or if the layout is out of versions. It changes only that column's description and the version, and repeating it changes nothing. Where a new field goes depends only on the columns' present descriptions, their order and which are free, so an altered column is handed out as if it had been offered that way.
 - **Changing.** `change` is refused only if the field is missing or moving, if it's to be searchable and no indexed column will do, if the layout is out of versions, or if its plan lists an old value twice, has an old value that doesn't fit the old kind or that it would trim, has a new value that doesn't fit the new kind, or sets aside under a name that's taken. `preview` is refused in just the same cases. Without a plan, a field stays where it is if its kind is the same or only its length differs, and its place allows that. It then needs a move only if it's shortened. Any other field goes where a new one would. Misfits are set aside in the narrowest unindexed column that's left for them, or else in overflow.
 - **Writing.** If a move drops misfits or sets them aside, any value of the old kind can be saved.
 - **Previewing.** Each row adds one to the right count, and to its misfit's if that's among the first 1,000. The list has each of those once, commonest first.
