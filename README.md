@@ -101,27 +101,54 @@ The package can't see your rows, so its guarantees depend on these:
 
 ## What's proved
 For any series of calls in which you do your part (proved.stet):
-- Two live fields never share a column or an overflow key, counting the places that they're moving to or setting misfits aside in, and columns whose names differ only in ASCII case.
+- Two live fields never share a column or an overflow key. That counts the places that they're moving to or setting misfits aside in, and columns whose names differ only in ASCII case.
 - A new field starts empty, whatever was deleted or moved before it. A set-aside field starts with just its misfits, exactly as they were last written.
-- A row reads as it was last written, at every stage of a move or a cleanup, after a column is altered, and after a move is canceled, whatever the plan. Once a move is finished, it reads as what the plan makes of that value, which is of the new kind. A value is gone only if the plan replaces it with none, drops it or sets it aside. That includes a row that was built with `to_row` after the job began, and that the job never visited.
+- A row reads as it was last written: during a move or a cleanup, after a move is canceled, and after a column is altered.
+- Once a move is finished, the row reads as what the plan made of its value, in the new kind. So does a row that `to_row` built during the move, even if the job never visited it. A value is gone only if the plan replaces it with none, drops it or sets it aside.
 - A searchable field is always in an indexed column, and every field's column can hold its values.
-- What a preview says of a row is what the move does to it, and both follow the four steps above.
+- What a preview says of a row is what the move does to it, and both follow the four steps under "Untidy values".
 - Layouts, jobs and rows read back from JSON as they were written.
 
 For each call:
-- **Placing.** A new field gets the narrowest free column that it may be given, and the first listed of equal ones. It goes to overflow, or is refused for want of a column, only if there is none.
-- **Altering.** `alter_column` is refused only if there's no column of just that name, if a field that uses the column couldn't be kept in it, or if the layout is out of versions. It changes only that column's description and the version, and repeating it changes nothing. Where a new field goes depends only on the columns' present descriptions, their order and which are free, so an altered column is handed out as if it had been offered that way.
-- **Changing.** `change` is refused only if the field is missing or moving, if it's to be searchable and no indexed column will do, if the layout is out of versions, or if its plan lists an old value twice, has an old value that doesn't fit the old kind or that it would trim, has a new value that doesn't fit the new kind, or sets aside under a name that's taken. `preview` is refused in just the same cases. Without a plan, a field stays where it is if its kind is the same or only its length differs, and its place allows that. It then needs a move only if it's shortened. Any other field goes where a new one would. Misfits are set aside in the narrowest unindexed column that's left for them, or else in overflow.
+- **Placing.** A new field gets the narrowest free column that fits it, and the first listed of equal ones. That column is indexed if the field is searchable, and unindexed if not. The field goes to overflow, or is refused for want of a column, only if there is none.
+- **Altering.** `alter_column` is refused only if there's no column of just that name, or if the column could no longer keep a field that uses it. It changes only that column's description and the version, and repeating it changes nothing. A new field is then placed as if the column had been offered that way.
+- **Changing.** Without a plan, a field stays where it is if its kind is the same or only its length differs, and its place allows that. It then needs a move only if it's shortened. Any other field goes where a new one would. Misfits are set aside in the narrowest unindexed column that's left for them, or else in overflow.
+- **Refusing a change.** `change` and `preview` are refused only if:
+  - the field is missing or moving
+  - it's to be searchable, can't stay where it is, and no free indexed column fits it. With a plan it can never stay, so it needs a second indexed column even if it's in one
+  - the plan lists an old value twice, or one that could never match: it doesn't fit the old kind, or the plan would trim it
+  - one of the plan's new values doesn't fit the new kind
+  - the plan sets misfits aside under a name that's taken.
 - **Writing.** If a move drops misfits or sets them aside, any value of the old kind can be saved.
-- **Previewing.** Each row adds one to the right count, and to its misfit's if that's among the first 1,000. The list has each of those once, commonest first.
-- **Improving.** `improve` starts a move just when a field has a better place to go to. `improve_all` moves only such fields, each to a better place than it had, goes on until no other has a better place free, and returns the moves that it started. At the last version neither starts one.
-- **Converting.** Among texts, integers, booleans and dates, a value becomes the one of the new kind that's written in exactly the same way, and is refused only if there is none.
-- **Jobs.** A job that has ended, or is another tenant's, is refused for good, and no other job is refused as `not_pending`. A write or a job changes only its own places in a row, and a write to a moving field also does the move's work for that row. A freed place waits until its own cleanup is confirmed. `moves()` and `cleanups()` list just the pending jobs, once each, and every column is free, used by a field or has a cleanup listed.
-- Fields stay in the order that they were added, a renamed one keeps its position, and a set-aside one comes last.
+- **Previewing.** Each row adds one to the right count. `misfits()` lists the first 1,000 distinct misfits once each, with their full counts, commonest first.
+- **Improving.** `improve` starts a move just when a field that isn't moving has a better place to go to: a column instead of overflow, or a narrower column. For a field that isn't searchable, any place is better than an indexed column, even overflow. `improve_all` does the same until no other field has a better place free, and returns the moves that it started.
+- **Converting.** Among texts, integers, booleans and dates, a value becomes the one of the new kind that's written in exactly the same way, and is a misfit only if there is none. Decimals are only tested.
+- **Jobs.** A job is refused for good once it has ended, and so is another tenant's. No other is refused as `not_pending`. `moves()` and `cleanups()` list just the pending jobs, once each.
+- **Rows.** A write or a job changes only its own places in a row. A write to a moving field also does the move's work for that row.
+- **Freeing.** A freed place waits until its own cleanup is confirmed. Every column is free, is used by a field or has a cleanup listed.
+- **Order.** `layout.fields` stays in the order that fields were added. A renamed one keeps its position, and a set-aside one comes last.
 - A refused call changes nothing, and no call panics.
 
-The proofs stop at the `Row` and the `Layout` that you pass in. They don't cover your database, a column that wasn't empty, a row that you copy raw, or a job that you confirm too soon. Those that go through `improve_all` or `misfits()` assume that std's sorts work as their authors say.
+**Where the proofs stop.**
+- They cover the `Row` and the `Layout` that you pass in, and not your database. So they take your word that a column is as you described it and was empty, that a row isn't a raw copy, and that a job you confirm has covered every row.
+- They follow one layout forward. If you restore a layout from a backup, or make a new one for the same tenant, an old job can pass for a new one, so discard the jobs that you've queued.
+- A layout that has run out of versions, as only a damaged one can, refuses every change, and `improve_all` starts no move.
+- Those that go through `improve_all` or `misfits()` assume that std's sorts work as their authors say.
 
-**Checked at run time.** A layout that's read from JSON is refused if it has a shared or unsuitable place, two columns that differ only in case, a place or a name that's held for no reason, a set-aside name that's shared, a plan that would write over the old values or write one that doesn't fit, a cleanup of a column that isn't a spare one, or a version out of range. The proofs above hold for any layout that passes. Damage that leaves a consistent layout, such as a pending cleanup or a replacement that was deleted, can't be seen.
+**Checked at run time.** A layout that's read from JSON is refused if it has:
+- a place that's shared or doesn't suit its field, or a set-aside name that's shared
+- two columns that differ only in case
+- a place or a name that's held for no reason, or a cleanup of a column that isn't a spare one
+- a plan that would write over the old values, or write one that doesn't fit
+- a version out of range.
 
-**Only tested:** that a conversion to or from a decimal keeps its meaning, which field `improve_all` serves first and which of its better places each gets, the order of misfits that are equally common, which `Problem` any other refusal gives, and the exact form of the JSON. The tests also run long random histories beside a model that has no columns.
+The proofs above hold for any layout that passes. Damage that leaves a consistent layout, such as a pending cleanup or a replacement that was deleted, can't be seen.
+
+**Only tested:**
+- which values convert to or from a decimal, and that they keep their meaning. So for such a change, it's only tested that a plan drops no good value as a misfit
+- which field `improve_all` serves first, and which of its better places each gets
+- the order of misfits that are equally common
+- which `Problem` most refusals give
+- the exact form of the JSON, and so that what an earlier release saved still loads.
+
+The tests also run long random histories beside a model that has no columns.
