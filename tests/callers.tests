@@ -1,0 +1,51 @@
+// What "Your part" in README.md lets a caller do, and what Postgres then shows it. This stands in
+// for both, so change it whenever those duties change.
+import sparecolumns { Column, Layout, Record, Row }
+import ./floors { Table }
+import ./helpers { plain }
+
+pub type Isolation = read_committed | repeatable_read
+
+// One transaction that selects the layout and a row. To lock is to select `FOR SHARE`.
+pub data Reader { isolation: Isolation, is_layout_first: Bool, locks_layout: Bool }
+
+pub fn allowed_readers() -> List<Reader> {
+  var readers = List<Reader>()
+  for isolation in Isolation.all {
+    for is_layout_first in [false, true] {
+      for locks_layout in [true, false] {
+        readers.push(Reader { isolation, is_layout_first, locks_layout })
+      }
+    }
+  }
+
+  readers
+}
+
+// Reads the first row. The database is in the first of these states at the reader's first select,
+// and other connections try to commit the rest before its second. Returns none if Postgres refuses
+// the transaction.
+pub fn Reader.read(self, states: [Table]) -> Record? {
+  first = states[0]
+  var second = states[states.size - 1]
+  if @locks_layout and states.find_where(s => s.layout.version > first.layout.version) is some(at) {
+    // The change of layout waits for the reader, and so does all that follows it.
+    if @is_layout_first { second = states[at - 1] }
+    if not @is_layout_first and @isolation is :repeatable_read { return none }
+  }
+
+  if @isolation is :repeatable_read { second = first }
+  if @is_layout_first { return first.layout.to_record(second.rows[0]) }
+  second.layout.to_record(first.rows[0])
+}
+
+// Its field "floor" is in the only text column, and its one row has "12".
+pub fn small_table(name: Str = "acme") -> Table {
+  var layout = Layout.new(name, [
+    Column { name: "text_1", kind: :text(40) },
+    Column { name: "int_1", kind: :integer },
+  ])
+  _ = layout.add("floor", plain(:text(10)))
+  rows: List<Row> = [layout.to_row(Map.of_pairs([("floor", :text("12"))]))]
+  Table { layout, rows }
+}

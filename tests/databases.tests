@@ -1,0 +1,43 @@
+// Callers that do their part, while other connections use the same database.
+import sparecolumns { Cleanup, Plan, Record, Value }
+import ./callers { allowed_readers, small_table }
+import ./floors { Table }
+import ./helpers { plain }
+
+fn floor(value: Value) -> Record { Map.of_pairs([("floor", value)]) }
+
+// Clears the row and confirms that, with a commit after each.
+fn clean_up(edit table: Table, cleanup: Cleanup, edit commits: List<Table>) {
+  table.layout.clear(edit table.rows[0], cleanup)
+  commits.push(table)
+  table.layout.confirm_cleared(cleanup)
+  commits.push(table)
+}
+
+test "a reader never sees a deleted field's value in a new field" {
+  var table = small_table(), commits: List<Table> = [table]
+  cleanup = table.layout.remove("floor")[0]
+  commits.push(table)
+  clean_up(edit table, cleanup, edit commits)
+  expect table.layout.add("pin", plain(:text(10))) == :column("text_1")
+  commits.push(table)
+
+  for reader in allowed_readers() {
+    if reader.read(commits) is some(record) { expect record == floor(:text("12")) }
+  }
+}
+
+test "a reader never loses sight of a field that's moved" {
+  var table = small_table(), commits: List<Table> = [table]
+  move = table.start("floor", :integer, Plan {})
+  commits.push(table)
+  table.copy_all(move)
+  commits.push(table)
+  cleanup = table.layout.finish_move(move)[0]
+  commits.push(table)
+  clean_up(edit table, cleanup, edit commits)
+
+  for reader in allowed_readers() {
+    if reader.read(commits) is some(record) { expect record == floor(:text("12")) }
+  }
+}
