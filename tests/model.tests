@@ -6,6 +6,8 @@ import sparecolumns {
   Cleanup, Column, Definition, Kind, Layout, Move, Outcome, Place, Plan, Record, Replacement, Row,
   Value,
 }
+import ./callers { allowed_readers }
+import ./floors { Table }
 
 const row_count = 3
 const names: List<Text> = ["a", "b", "c", "d"]
@@ -416,5 +418,24 @@ test "rows agree with plain records while their columns are altered" (seed: u32)
   for _ in 0..600 {
     if world.rng.below(8) == 0 { world.alter_column() } else { world.step() }
     world.check()
+  }
+}
+
+test "a reader gets a record that its row had while it read, whatever else is going on" (
+  seed: u32,
+) {
+  set_time_limit(120s)
+  var world = World.new(seed)
+  for _ in 0..10 {
+    var states = List<Table>(), records = List<Record>()
+    for _ in 0..=world.rng.below(80) {
+      world.step()
+      states.push(Table { layout: world.layout, rows: world.rows })
+      records.push(world.records[0])
+    }
+
+    for reader in allowed_readers() {
+      if reader.read(states) is some(record) { expect records.has(record) }
+    }
   }
 }
