@@ -91,7 +91,10 @@ The package can't see your rows, so its guarantees depend on these:
 - **Start with empty columns.** `Layout.new` and `add_column` take your word that none of the tenant's rows has anything in those columns, even a default, and `Layout.new` that none has anything in overflow. A new field would show whatever is there.
 - **Never let a layout promise more than the table has.** Widen or index a column before you call `alter_column`. To narrow one or drop its index, first have every tenant's layout accept that, since any of them may refuse. To change its kind, do the same, and hold off changes to fields until the table has caught up. Altering the table has to keep each live value and each NULL as it is.
 - **Build each new row with `to_row`, and write values with `set`.** To duplicate a row, use `to_row(to_record(row))`. A raw copy, such as `INSERT … SELECT` or a row from a backup, can get past a job, and then show a deleted field's value in a new field, or lose a moving one's.
-- **Use the current layout.** Read it, or check a cached one's `version`, in the same transaction as the rows. A transaction that writes rows has to keep the layout from changing until it commits, as `SELECT … FOR SHARE` does. That includes a job, and an `UPDATE` of your own should check `is_waiting_for(cleanup)` there first.
+- **Read the layout and the rows from one snapshot, or lock the layout before you read any row.** One transaction alone isn't enough. At read committed, which is Postgres's default, each statement sees what was committed before it, so a row and a layout can come from different moments, and a new field can show a deleted one's value. Keep the layout in the same database as the rows, and do one of these for every read, even a search or a preview. A cached layout will do if you select its `version` in the same way, and that hasn't changed.
+  - For one snapshot, start with `BEGIN ISOLATION LEVEL REPEATABLE READ` (or `SERIALIZABLE`), and select the layout and the rows in either order.
+  - To lock, select the layout `FOR SHARE` in a statement of its own, and only then select the rows, in the same transaction. A lock that's taken after a row was read, or by the same statement, is too late.
+- **Always lock the layout first in a transaction that writes rows,** at any isolation, so that it can't change until you commit. That includes a job, and an `UPDATE` of your own should check `is_waiting_for(cleanup)` there first.
 - **Save a changed layout before you use it or its jobs,** and only over the version that you loaded.
 - **Lock a row from when you read it until you write it back.** A column that a `Row` lacks is NULL, so store that too.
 - **Confirm a job only when it has covered all of the tenant's rows,** including archived ones that could come back.

@@ -19,7 +19,10 @@ pub fn allowed_readers() -> List<Reader> {
     }
   }
 
-  readers
+  // It reads from one snapshot, or locks the layout before it reads the row.
+  readers.filter(reader => {
+    reader.isolation is :repeatable_read or (reader.locks_layout and reader.is_layout_first)
+  })
 }
 
 // Reads the first row. The database is in the first of these states at the reader's first select,
