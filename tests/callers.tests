@@ -42,6 +42,32 @@ pub fn Reader.read(self, states: [Table]) -> Record? {
   second.layout.to_record(first.rows[0])
 }
 
+// Changes the layout, and then runs the jobs that this gives it, in the same transaction or after
+// a commit.
+pub data Worker { isolation: Isolation, commits_first: Bool }
+
+pub fn allowed_workers() -> List<Worker> {
+  Isolation.all.flat_map(isolation => {
+    [false, true].map(commits_first => Worker { isolation, commits_first })
+  })
+}
+
+// Runs the pending jobs on every row that it can select, and confirms them. The change that started
+// them had to wait for a writer that held the layout, and was inserting the table's last row.
+pub fn Worker.run_jobs(self, edit table: Table) {
+  has_older_snapshot = @isolation is :repeatable_read and not @commits_first
+  visible = if has_older_snapshot { table.rows.size - 1 } else { table.rows.size }
+  for move in table.layout.moves() {
+    for edit row in table.rows[..visible] { table.layout.copy_value(edit row, move) }
+    _ = table.layout.finish_move(move)
+  }
+
+  for cleanup in table.layout.cleanups() {
+    for edit row in table.rows[..visible] { table.layout.clear(edit row, cleanup) }
+    table.layout.confirm_cleared(cleanup)
+  }
+}
+
 // Its field "floor" is in the only text column, and its one row has "12".
 pub fn small_table(name: Str = "acme") -> Table {
   var layout = Layout.new(name, [

@@ -1,6 +1,6 @@
 // Callers that do their part, while other connections use the same database.
 import sparecolumns { Cleanup, Plan, Record, Value }
-import ./callers { allowed_readers, small_table }
+import ./callers { allowed_readers, allowed_workers, small_table }
 import ./floors { Table }
 import ./helpers { plain }
 
@@ -40,4 +40,12 @@ test "a reader never loses sight of a field that's moved" {
   for reader in allowed_readers() {
     if reader.read(commits) is some(record) { expect record == floor(:text("12")) }
   }
+}
+
+test "a move copies the row of a writer that its change waited for" {
+  var table = small_table()
+  table.rows.push(table.layout.to_row(floor(:text("7"))))
+  _ = table.start("floor", :integer, Plan {})
+  each(allowed_workers()).run_jobs(edit table)
+  expect table.values("floor") == [:integer(12), :integer(7)]
 }
