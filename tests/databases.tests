@@ -1,5 +1,5 @@
 // Callers that do their part, while other connections use the same database.
-import sparecolumns { Cleanup, Plan, Record, Value }
+import sparecolumns { Cleanup, Column, Plan, Record, Value }
 import ./callers { allowed_readers, allowed_workers, small_table }
 import ./floors { Table }
 import ./helpers { plain }
@@ -48,4 +48,33 @@ test "a move copies the row of a writer that its change waited for" {
   _ = table.start("floor", :integer, Plan {})
   each(allowed_workers()).run_jobs(edit table)
   expect table.values("floor") == [:integer(12), :integer(7)]
+}
+
+// Each way to start a job.
+type Start = change | set_aside | improve | improve_all | remove | finish_move | cancel_move
+
+test "no job misses a row that was inserted while the call that started it waited" {
+  start = each(Start.all)
+  var table = small_table()
+  table.layout.add_column(Column { name: "text_2", kind: :text(10) })
+  if start is :finish_move | :cancel_move {
+    table.copy_all(table.start("floor", :integer, Plan {}))
+  }
+
+  table.rows.push(table.layout.to_row(floor(:text("12"))))
+  match start {
+    :change => _ = table.start("floor", :integer, Plan {})
+    :set_aside => _ = table.start("floor", :boolean, Plan { misfits: :set_aside("floor_old") })
+    :improve => _ = table.layout.improve("floor")
+    :improve_all => _ = table.layout.improve_all()
+    :remove => _ = table.layout.remove("floor")
+    :finish_move => _ = table.layout.finish_move(table.layout.moves()[0])
+    :cancel_move => _ = table.layout.cancel_move(table.layout.moves()[0])
+  }
+
+  each(allowed_workers()).run_jobs(edit table)
+
+  // New fields take all the free columns, and would show whatever was left in them.
+  for name, column in copy table.layout.columns { _ = table.layout.add(name, plain(column.kind)) }
+  expect table.layout.to_record(table.rows[1]) == table.layout.to_record(table.rows[0])
 }
