@@ -15,6 +15,7 @@ fn main() {
   _ = layout.add("floor", Definition { kind: :text(10) })
   var rows = [layout.to_row(Map.of_pairs([("floor", :text("12"))]))]
 
+  // On a database, commit the layout after `change` and after `finish_move`, before their jobs run.
   if layout.change("floor", Definition { kind: :integer, is_searchable: true }) is some(move) {
     for edit row in rows { layout.copy_value(edit row, move) }
     for cleanup in layout.finish_move(move) {
@@ -95,7 +96,7 @@ The package can't see your rows, so its guarantees depend on these:
   - For one snapshot, start with `BEGIN ISOLATION LEVEL REPEATABLE READ` (or `SERIALIZABLE`), and select the layout and the rows in either order.
   - To lock, select the layout `FOR SHARE` in a statement of its own, and only then select the rows, in the same transaction. A lock that's taken after a row was read, or by the same statement, is too late.
 - **Always lock the layout first in a transaction that writes rows,** at any isolation, so that it can't change until you commit. That includes a job, and an `UPDATE` of your own should check `is_waiting_for(cleanup)` there first.
-- **Save a changed layout before you use it or its jobs,** and only over the version that you loaded.
+- **Commit a changed layout before you start any transaction that uses it, or runs its moves or cleanups.** That includes the cleanups from `finish_move`, `cancel_move` and `remove`, and the query that lists a job's rows. Saving it earlier in the same transaction isn't enough: the change waits for writers, and a snapshot from before that wait misses their rows. Save it only over the version that you loaded.
 - **Lock a row from when you read it until you write it back.** A column that a `Row` lacks is NULL, so store that too.
 - **Confirm a job only when it has covered all of the tenant's rows,** including archived ones that could come back.
 - **Start a preview again if the layout changes.** It goes on reading the place that the field had.

@@ -8,8 +8,8 @@ const spare_columns: List<Column> = [
   Column { name: "int_1", kind: :integer, is_indexed: true },
 ]
 
-// A real application runs this in the background, locks each row while it changes it, and saves the
-// layout after each confirmation.
+// A real application runs this in the background, and locks each row while it changes it. It
+// commits each change to the layout, and each confirmation, before it starts the next job.
 fn run_jobs(edit layout: Layout, edit rows: List<Row>) {
   for move in layout.moves() {
     for edit row in rows { layout.copy_value(edit row, move) }

@@ -47,9 +47,7 @@ pub fn Reader.read(self, states: [Table]) -> Record? {
 pub data Worker { isolation: Isolation, commits_first: Bool }
 
 pub fn allowed_workers() -> List<Worker> {
-  Isolation.all.flat_map(isolation => {
-    [false, true].map(commits_first => Worker { isolation, commits_first })
-  })
+  Isolation.all.map(isolation => Worker { isolation, commits_first: true })
 }
 
 // Runs the pending jobs on every row that it can select, and confirms them. The change that started
