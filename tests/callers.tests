@@ -4,6 +4,8 @@ import sparecolumns { Column, Layout, Record, Row }
 import ./floors { Table }
 import ./helpers { plain }
 
+pub fn layout_name(tenant: Str, _table: Str) -> Text { tenant }
+
 pub type Isolation = read_committed | repeatable_read
 
 // One transaction that selects the layout and a row. To lock is to select `FOR SHARE`.

@@ -1,6 +1,6 @@
 // Callers that do their part, while other connections use the same database.
 import sparecolumns { Cleanup, Column, Plan, Record, Value }
-import ./callers { allowed_readers, allowed_workers, small_table }
+import ./callers { allowed_readers, allowed_workers, layout_name, small_table }
 import ./floors { Table }
 import ./helpers { plain }
 
@@ -77,4 +77,17 @@ test "no job misses a row that was inserted while the call that started it waite
   // New fields take all the free columns, and would show whatever was left in them.
   for name, column in copy table.layout.columns { _ = table.layout.add(name, plain(column.kind)) }
   expect table.layout.to_record(table.rows[1]) == table.layout.to_record(table.rows[0])
+}
+
+test "one tenant's two tables refuse each other's cleanups and rows" {
+  (own, other) = each(("orders", "contacts"), ("contacts", "orders"))
+  var table = small_table(layout_name("acme", own))
+  var neighbor = small_table(layout_name("acme", other))
+  cleanups = table.layout.remove("floor")
+  foreign = neighbor.layout.remove("floor")[0]
+
+  expect table.layout.confirm_cleared(foreign) fails :not_pending
+  expect table.layout.cleanups() == cleanups
+  expect table.layout.to_record(neighbor.rows[0]) fails :wrong_tenant(_)
+  expect table.layout.clear(edit neighbor.rows[0], cleanups[0]) fails :wrong_tenant(_)
 }
