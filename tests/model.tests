@@ -6,7 +6,7 @@ import sparecolumns {
   Cleanup, Column, Definition, Kind, Layout, Move, Outcome, Place, Plan, Record, Replacement, Row,
   Value,
 }
-import ./callers { allowed_readers }
+import ./callers { allowed_readers, layout_name }
 import ./floors { Table }
 
 const row_count = 3
@@ -394,11 +394,11 @@ fn World.check(self) {
   }
 }
 
-fn World.new(seed: u32) -> World {
+fn World.new(seed: u32, name: Str = "acme") -> World {
   World {
     rng: random.new(seed),
-    layout: Layout.new("acme", columns),
-    rows: List.filled(row_count, Row { tenant: "acme" }),
+    layout: Layout.new(name, columns),
+    rows: List.filled(row_count, Row { tenant: name }),
     records: List.filled(row_count, Record()),
   }
 }
@@ -437,5 +437,30 @@ test "a reader gets a record that its row had while it read, whatever else is go
     for reader in allowed_readers() {
       if reader.read(states) is some(record) { expect records.has(record) }
     }
+  }
+}
+
+test "a layout takes no job or row of another tenant or table, even with the same history" (
+  seed: u32,
+) {
+  set_time_limit(120s)
+  (tenant, table) = each(("acme", "contacts"), ("globex", "orders"))
+  var world = World.new(seed, layout_name("acme", "orders"))
+  var twin = World.new(seed, layout_name(tenant, table))
+  for _ in 0..100 {
+    world.step()
+    twin.step()
+    for move in twin.layout.moves() {
+      expect world.layout.copy_value(edit world.rows[0], move) fails :not_pending
+      expect world.layout.finish_move(move) fails :not_pending
+      expect world.layout.cancel_move(move) fails :not_pending
+    }
+
+    for cleanup in twin.layout.cleanups() {
+      expect world.layout.clear(edit world.rows[0], cleanup) fails :not_pending
+      expect world.layout.confirm_cleared(cleanup) fails :not_pending
+    }
+
+    expect world.layout.to_record(twin.rows[0]) fails :wrong_tenant(_)
   }
 }
