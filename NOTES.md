@@ -9,7 +9,7 @@
 3. A record reads exactly as it was written until a move finishes, and after it's canceled, whatever the plan. Once the move is finished, it reads in its new type.
 4. A searchable field is always in an indexed column, and never in overflow.
 5. A field's column can hold every value that the field accepts.
-6. A freed column waits until its own clearing is confirmed. A late or repeated job, or another tenant's, never frees or erases anything else.
+6. A freed column waits until its own clearing is confirmed. A late or repeated job, or one from a layout with another name, never frees or erases anything else.
 7. A call that is refused changes nothing, and no call panics.
 8. A value is altered or lost only as its plan says. Without a plan, nothing is dropped or rounded, and a conversion never changes a value's meaning.
 9. No column is lost: each is free, used by a field, or has a cleanup listed.

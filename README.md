@@ -1,5 +1,5 @@
 # sparecolumns
-A Stet package that assigns each tenant's custom fields to a table's typed spare columns, and keeps the rest in an overflow map. It translates records to rows and back, plans a move when a field changes type or deserves a better column, and holds a freed column until you confirm that it's been cleared. It never touches your database: you store one `Layout` for each tenant, and run the jobs that it gives you.
+A Stet package that assigns each tenant's custom fields to a table's typed spare columns, and keeps the rest in an overflow map. It translates records to rows and back, plans a move when a field changes type or deserves a better column, and holds a freed column until you confirm that it's been cleared. It never touches your database: you store one `Layout` for each tenant in each table, and run the jobs that it gives you.
 
 Add it with `stet add DIR local/sparecolumns`, where DIR is this folder. `stet run demo/main.stet` shows a longer example than this one.
 
@@ -7,7 +7,7 @@ Add it with `stet add DIR local/sparecolumns`, where DIR is this folder. `stet r
 import local/sparecolumns { Column, Definition, Layout }
 
 fn main() {
-  var layout = Layout.new("acme", [
+  var layout = Layout.new("acme/orders", [
     Column { name: "text_1", kind: :text(40) },
     Column { name: "int_1", kind: :integer, is_indexed: true },
   ])
@@ -32,7 +32,7 @@ It prints `int_1: 12`.
 ## Calls
 | To | Call |
 |-|-|
-| Describe the table | `Layout.new(tenant, columns)`, `add_column`, `alter_column` |
+| Describe the table | `Layout.new(name, columns)`, `add_column`, `alter_column` |
 | Manage fields | `add`, `change`, `rename`, `remove`, and `best_place` to ask first |
 | See what a change would do | `preview`, then its `add` on every row, and its `counts` and `misfits()` |
 | Find the column to search | `field(name).place`, which is complete at every stage of a move |
@@ -89,6 +89,7 @@ A preview changes nothing and keeps no rows. `add` returns the row's `Outcome`, 
 
 ## Your part
 The package can't see your rows, so its guarantees depend on these:
+- **Give each layout a name that no other layout has,** such as "acme/orders". A layout serves one tenant in one table, and its name is all that tells its jobs and rows from another's. The name is the `tenant` of the `Layout`, of its jobs and of each `Row`, so take a row's from where that row is stored, and run a job only on its own layout's rows. If two saved layouts share a name, stop their jobs and discard the queued ones, change `"tenant"` in each layout's JSON and in any saved rows, and resume from `moves()` and `cleanups()`.
 - **Start with empty columns.** `Layout.new` and `add_column` take your word that none of the tenant's rows has anything in those columns, even a default, and `Layout.new` that none has anything in overflow. A new field would show whatever is there.
 - **Never let a layout promise more than the table has.** Widen or index a column before you call `alter_column`. To narrow one or drop its index, first have every tenant's layout accept that, since any of them may refuse. To change its kind, do the same, and hold off changes to fields until the table has caught up. Altering the table has to keep each live value and each NULL as it is.
 - **Build each new row with `to_row`, and write values with `set`.** To duplicate a row, use `to_row(to_record(row))`. A raw copy, such as `INSERT … SELECT` or a row from a backup, can get past a job, and then show a deleted field's value in a new field, or lose a moving one's.
@@ -127,7 +128,7 @@ For each call:
 - **Previewing.** Each row adds one to the right count. `misfits()` lists the first 1,000 distinct misfits once each, with their full counts, commonest first.
 - **Improving.** `improve` starts a move just when a field that isn't moving has a better place to go to: a column instead of overflow, or a narrower column. For a field that isn't searchable, any place is better than an indexed column, even overflow. `improve_all` does the same until no other field has a better place free, and returns the moves that it started.
 - **Converting.** Among texts, integers, booleans and dates, a value becomes the one of the new kind that's written in exactly the same way, and is a misfit only if there is none. Decimals are only tested.
-- **Jobs.** A job is refused for good once it has ended, and so is another tenant's. No other is refused as `not_pending`. `moves()` and `cleanups()` list just the pending jobs, once each.
+- **Jobs.** A job is refused for good once it has ended, and so is one from a layout with another name. No other is refused as `not_pending`. `moves()` and `cleanups()` list just the pending jobs, once each.
 - **Rows.** A write or a job changes only its own places in a row. A write to a moving field also does the move's work for that row.
 - **Freeing.** A freed place waits until its own cleanup is confirmed. Every column is free, is used by a field or has a cleanup listed.
 - **Order.** `layout.fields` stays in the order that fields were added. A renamed one keeps its position, and a set-aside one comes last.

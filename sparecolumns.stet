@@ -1,7 +1,7 @@
 // Assigns a tenant's custom fields to a table's spare columns, and puts the rest in an overflow
 // map.
 //
-// A Layout is a plain value, one for each tenant. It never touches a database.
+// A Layout is a plain value, one for each tenant in each table. It never touches a database.
 
 pub module
 
@@ -260,7 +260,9 @@ fn can_keep(columns: Map<Text, Column>, place: Place, definition: Definition) ->
   }
 }
 
-// Starts a layout with no fields. The tenant's rows must have nothing in these columns yet.
+// Starts a layout with no fields, for one tenant in one table. `tenant` has to be a name that no
+// other layout has, such as "acme/orders". The tenant's rows must have nothing in these columns
+// yet.
 pub fn Layout.new(tenant: Str, columns: [Column]) -> Layout fails Problem {
   claim succeeds == columns.all_distinct(column => column.name.lower_ascii())
   claim if succeeds { result.tenant == tenant and result.fields.is_empty() }

@@ -31,7 +31,7 @@ fn show(title: Str, layout: Layout, row: Row) {
 }
 
 fn main() {
-  var layout = Layout.new("acme", spare_columns)
+  var layout = Layout.new("acme/orders", spare_columns)
   _ = layout.add("floor", Definition { kind: :text(10) })
   _ = layout.add("team", Definition { kind: :text(30) })
   var rows: List<Row> = [

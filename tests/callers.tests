@@ -4,7 +4,7 @@ import sparecolumns { Column, Layout, Record, Row }
 import ./floors { Table }
 import ./helpers { plain }
 
-pub fn layout_name(tenant: Str, _table: Str) -> Text { tenant }
+pub fn layout_name(tenant: Str, table: Str) -> Text { "{tenant}/{table}" }
 
 pub type Isolation = read_committed | repeatable_read
 

@@ -1,5 +1,6 @@
 // Callers that do their part, while other connections use the same database.
-import sparecolumns { Cleanup, Column, Plan, Record, Value }
+import json
+import sparecolumns { Cleanup, Column, Layout, Plan, Record, Value }
 import ./callers { allowed_readers, allowed_workers, layout_name, small_table }
 import ./floors { Table }
 import ./helpers { plain }
@@ -90,4 +91,13 @@ test "one tenant's two tables refuse each other's cleanups and rows" {
   expect table.layout.cleanups() == cleanups
   expect table.layout.to_record(neighbor.rows[0]) fails :wrong_tenant(_)
   expect table.layout.clear(edit neighbor.rows[0], cleanups[0]) fails :wrong_tenant(_)
+}
+
+test "a saved layout can be given a name of its own, and goes on with its jobs" {
+  var table = small_table("acme")
+  queued = table.layout.remove("floor")[0]
+  saved = json.encode(table.layout).replace(`"tenant":"acme"`, `"tenant":"acme/orders"`)
+  var layout = json.decode<Layout>(saved)
+  expect layout.confirm_cleared(queued) fails :not_pending
+  expect layout.cleanups() == [Cleanup { ..queued, tenant: "acme/orders" }]
 }
