@@ -11,6 +11,7 @@ pub type Problem =
   | no_indexed_column(Text)
   | does_not_fit(Text)
   | wrong_tenant(Text)
+  | wrong_case(Text)
   | moving(Text)
   | cannot_convert(Text)
   | listed_twice(Value)
@@ -32,6 +33,7 @@ Problem is Shown {
       :no_indexed_column(name) => "{name} is searchable, and no indexed column that fits it is free"
       :does_not_fit(name) => "the value for {name} is of the wrong kind, or too long"
       :wrong_tenant(name) => "the row belongs to another tenant, {name}"
+      :wrong_case(name) => "the row has a column named {name}, which was offered in another case"
       :moving(name) => "{name} is moving, and that move has to be finished or canceled first"
       :cannot_convert(name) => "the value for {name} can't be kept exactly in the field's new kind"
       :listed_twice(value) => "the plan replaces \"{value}\" twice"

@@ -29,6 +29,7 @@ test "each problem has its own message" {
     ),
     (:does_not_fit("size"), "the value for size is of the wrong kind, or too long"),
     (:wrong_tenant("globex"), "the row belongs to another tenant, globex"),
+    (:wrong_case("t1"), "the row has a column named t1, which was offered in another case"),
     (:moving("size"), "size is moving, and that move has to be finished or canceled first"),
     (:cannot_convert("size"), "the value for size can't be kept exactly in the field's new kind"),
     (:listed_twice(:text("n/a")), `the plan replaces "n/a" twice`),
