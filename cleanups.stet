@@ -91,9 +91,9 @@ pub fn Layout.is_waiting_for(self, cleanup: Cleanup) -> Bool {
 
 // Does a cleanup's work on one row. It's safe to repeat.
 pub fn Layout.clear(self, edit row: Row, cleanup: Cleanup) fails Problem {
-  claim succeeds == (row.tenant == @tenant and @is_waiting_for(cleanup))
+  claim succeeds == (@can_take(old row) and @is_waiting_for(cleanup))
   claim if succeeds { row.at(cleanup.place) is none } else { identical(row, old row) }
-  claim (fails :not_pending) == (row.tenant == @tenant and not @is_waiting_for(cleanup))
+  claim (fails :not_pending) == (@can_take(old row) and not @is_waiting_for(cleanup))
 
   // No live value is ever erased.
   claim every name: Text { @value_in(row, name) == @value_in(old row, name) }

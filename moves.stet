@@ -193,11 +193,11 @@ pub fn Layout.is_running(self, move: Move) -> Bool {
 // or cancel the move.
 pub fn Layout.copy_value(self, edit row: Row, move: Move) fails Problem {
   claim succeeds
-    == (row.tenant == @tenant
+    == (@can_take(old row)
       and @is_running(move)
       and @fields[move.field].can_carry(old row.at(move.from)))
   claim if fails { identical(row, old row) }
-  claim (fails :not_pending) == (row.tenant == @tenant and not @is_running(move))
+  claim (fails :not_pending) == (@can_take(old row) and not @is_running(move))
   claim if succeeds { @fields[move.field].is_carried(row, old row.at(move.from)) }
   claim every place: Place {
     move.to.occupies(place) or row.at(place) == (old row).at(place)

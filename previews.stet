@@ -11,6 +11,7 @@ pub data Misfit { value: Value, count: Int }
 
 pub type Preview {
   tenant: Text,
+  columns: Map<Text, Column>,
   // The field as the change would leave it until its move was finished.
   field: Field,
   kind: Kind,
@@ -36,6 +37,7 @@ pub fn Layout.preview(self, name: Str, definition: Definition, plan: Plan = Plan
     result.rows == 0 and result.tallies.is_empty() and result.tenant == @tenant
   }
 
+  claim if succeeds { identical(result.columns, @columns) }
   claim if succeeds {
     result.kind == definition.kind
       and result.field.place == @fields[name].place
@@ -45,12 +47,12 @@ pub fn Layout.preview(self, name: Str, definition: Definition, plan: Plan = Plan
   // Making the change on a copy means that the two can't come to differ.
   var trial = copy self
   _ = trial.change(name, definition, plan)
-  Preview { tenant: @tenant, field: trial.field(name), kind: definition.kind }
+  Preview { tenant: @tenant, columns: @columns, field: trial.field(name), kind: definition.kind }
 }
 
 // Counts one more row, and returns what the change would make of it.
 pub fn Preview.add(edit self, row: Row) -> Outcome fails Problem {
-  claim fails == (row.tenant != @tenant or old @rows == Int.max_value())
+  claim fails == (row.tenant != @tenant or row.misspells(@columns) or old @rows == Int.max_value())
   claim if fails { identical(self, old self) }
   claim identical(self, Preview { ..old self, rows: @rows, counts: @counts, tallies: @tallies })
   claim if succeeds { result == @field.outcome(row.at(@field.place), @kind) }

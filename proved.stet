@@ -159,7 +159,7 @@ pub fn preview_and_change(
   }
 
   claim if (old layout).can_change(name, definition, plan)
-      and old row.tenant == old layout.tenant
+      and (old layout).can_take(old row)
       and old layout.version < sparecolumns.last_version - 2 {
     succeeds
   }
@@ -183,6 +183,26 @@ pub spec fn is_outcome_of(outcome: Outcome, plan: Plan, value: Value?, kind: Kin
     :converted(to) => not is_listed and tidied.convert(kind) == to
     :misfit(misfit) => not is_listed and tidied.convert(kind) is none and misfit == tidied
   }
+}
+
+// To SQL, a value is in its column however that's spelled. So a read has to find it or be refused.
+pub fn read_any_spelling(layout: Layout, row: Row, name: Str) -> Value? {
+  claim if succeeds and layout.fields[name].place is :column(column) {
+    every spelled, value in row.columns {
+      if spelled.equals_no_case_ascii(column) { result == value } else { true }
+    }
+  }
+
+  layout.get(row, name)
+}
+
+// Nor can a cleanup leave it behind.
+pub fn clear_any_spelling(layout: Layout, edit row: Row, cleanup: Cleanup) {
+  claim if succeeds and cleanup.place is :column(column) {
+    every spelled, _ in row.columns { not spelled.equals_no_case_ascii(column) }
+  }
+
+  layout.clear(edit row, cleanup)
 }
 
 // Unless misfits stop it, a move never keeps a record from being saved.

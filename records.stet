@@ -6,7 +6,7 @@ pub type Record = Map<Text, Value>
 
 // Returns one field's value, or none if this row has no value for it.
 pub fn Layout.get(self, row: Row, name: Str) -> Value? fails Problem {
-  claim fails == (row.tenant != @tenant or not @fields.has(name))
+  claim succeeds == (@can_take(row) and @fields.has(name))
   claim if succeeds { result == @value_in(row, name) }
 
   @check_tenant(row)
@@ -16,7 +16,7 @@ pub fn Layout.get(self, row: Row, name: Str) -> Value? fails Problem {
 // Writes one field's value, or removes it if given none. While the field is moving, the value goes
 // through the move's plan too, since this row may have been copied already.
 pub fn Layout.set(self, edit row: Row, name: Str, value: Value?) fails Problem {
-  claim succeeds == (row.tenant == @tenant and @can_write(name, value))
+  claim succeeds == (@can_take(old row) and @can_write(name, value))
   claim if fails { identical(row, old row) }
   claim row.tenant == old row.tenant
   claim if succeeds { @value_in(row, name) == value }
@@ -44,7 +44,7 @@ pub fn Layout.set(self, edit row: Row, name: Str, value: Value?) fails Problem {
 }
 
 pub fn Layout.to_record(self, row: Row) -> Record fails Problem {
-  claim fails == (row.tenant != @tenant)
+  claim succeeds == @can_take(row)
   claim if succeeds {
     every name: Text { result.get(name) == @value_in(row, name) }
   }
@@ -61,7 +61,7 @@ pub fn Layout.to_record(self, row: Row) -> Record fails Problem {
 // Builds a whole row. To store it over an old one, set the columns that it lacks to NULL.
 pub fn Layout.to_row(self, record: Record) -> Row fails Problem {
   claim succeeds == every name, value in record { @can_write(name, value) }
-  claim if succeeds { result.tenant == @tenant }
+  claim if succeeds { @can_take(result) }
   claim if succeeds {
     every name: Text { @value_in(result, name) == record.get(name) }
   }
@@ -92,6 +92,10 @@ pub fn Layout.to_row(self, record: Record) -> Row fails Problem {
 // Another tenant keeps other fields in the same columns.
 fn Layout.check_tenant(self, row: Row) fails Problem {
   if row.tenant != @tenant { fail Problem.wrong_tenant(row.tenant) }
+}
+
+pub spec fn Layout.can_take(self, row: Row) -> Bool {
+  row.tenant == @tenant and not row.misspells(@columns)
 }
 
 pub spec fn Layout.value_in(self, row: Row, name: Str) -> Value? {

@@ -1,6 +1,6 @@
 // The part of a table's row that holds custom fields.
 import json { Json }
-import ./placement { OverflowKey, Place }
+import ./placement { Column, OverflowKey, Place }
 import ./values { Value }
 
 // A column that's missing from `columns` is NULL.
@@ -17,6 +17,15 @@ pub fn Row.at(self, place: Place) -> Value? {
     :column(name) => try @columns.get(name)
     :overflow(key) => try @overflow.get(key)
   }
+}
+
+// Says whether one of the row's columns differs from an offered one only in ASCII case.
+pub spec fn Row.misspells(self, offered: Map<Text, Column>) -> Bool {
+  any name, _ in @columns { is_misspelling(name, offered) }
+}
+
+pub spec fn is_misspelling(name: Str, offered: Map<Text, Column>) -> Bool {
+  any other, _ in offered { other != name and other.lower_ascii() == name.lower_ascii() }
 }
 
 internal fn Row.put(edit self, place: Place, value: Value?) {
