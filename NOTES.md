@@ -2,6 +2,7 @@
 
 ## Open questions about the spec
 - **What if a column is altered so that it can't keep the field that's in it?** Taken as: the call is refused (`column_needed_by`), since every field has to keep its place and its definition, and rules 4 and 5 have to hold. That covers a column that would be too short, of another kind, or without the index that a searchable field needs. The caller changes, moves or removes the field first. The alternative is to start a move, which the ticket rules out.
+- **Does the table's width count in a record's size, when translating has to take time in proportion to that?** Taken as: only for a row that has columns which weren't offered, such as its id. Checking their case takes one pass over the offered names, which is about 1 µs for 50 columns and 23 µs for 1,600. The alternative is an index in the layout. Saved layouts don't have one, so they would need a reader of their own to build it.
 
 ## Rules that must always hold
 1. Two live fields of one tenant never share a column, even while one of them is moving or setting values aside.
@@ -18,10 +19,12 @@
 12. What a preview says of a row is what the move does to it.
 13. Altering a column never changes what a record reads.
 14. A free column that was altered is handed out just as if it had been offered that way from the start.
+15. A row is never read, written, copied or cleared as if a column were empty just because it's spelled in another case.
 
 ## Other rules
 - A text's length is counted in Unicode code points.
 - Field names are compared exactly. Two columns can't have names that differ only in ASCII case.
+- A row is checked before anything else about a call: first its tenant, and then its columns' case, even a free column's. If several are in the wrong case, the refusal names one for the column that was offered first. `Row.at` knows no layout, so it looks a name up exactly and refuses nothing.
 - Fields stay in the order that they were added. Among equal columns, the first that was listed is used.
 - A value converts by its spelling: 12 and "12", 12 and 12.0, "1.50" and 1.5, true and "true", and a date and "2027-01-08". Text such as "007", "+44" or "" isn't a number, 1 and "TRUE" aren't booleans, and "2027-01-08T09:30" isn't a date.
 - Without a plan, lengthening a field or changing whether it's searchable takes effect at once if its place allows it. Shortening one is a move that stays in place, in a column or in overflow, and checks the values. If it's also made searchable and its place has no index, it moves.

@@ -44,6 +44,8 @@ It prints `int_1: 12`.
 
 The kinds are `text(n)`, `long_text`, `integer`, `decimal` (64 bits, with six places), `boolean` and `date`. A field gets the narrowest free column of its kind that's long enough. A searchable field gets an indexed column or is refused, and other fields get an unindexed one or overflow. A refusal is a `Problem`.
 
+Offer each column under the name that your database returns for it. Postgres returns an unquoted `T1` as `t1`, and a row that has a column whose name differs from an offered one's only in ASCII case is refused as `wrong_case("t1")`. A row's other columns, such as its id, are ignored and kept. Each call checks the whole row, so `to_record` is quicker than a `get` for each field. If the row has other columns, that check also goes over the offered ones once.
+
 A moving field is read from its old place in its old kind, and written to both places. `finish_move` switches its place and its definition together. Layouts, jobs, rows and overflow maps can all be written with `json.encode`.
 
 ## Altering a column
@@ -98,7 +100,7 @@ The package can't see your rows, so its guarantees depend on these:
   - To lock, select the layout `FOR SHARE` in a statement of its own, and only then select the rows, in the same transaction. A lock that's taken after a row was read, or by the same statement, is too late.
 - **Always lock the layout first in a transaction that writes rows,** at any isolation, so that it can't change until you commit. That includes a job, and an `UPDATE` of your own should check `is_waiting_for(cleanup)` there first.
 - **Commit a changed layout before you start any transaction that uses it, or runs its moves or cleanups.** That includes the cleanups from `finish_move`, `cancel_move` and `remove`, and the query that lists a job's rows. Saving it earlier in the same transaction isn't enough: the change waits for writers, and a snapshot from before that wait misses their rows. Save it only over the version that you loaded.
-- **Lock a row from when you read it until you write it back.** A column that a `Row` lacks is NULL, so store that too.
+- **Lock a row from when you read it until you write it back.** A column that a `Row` lacks is NULL, so select every spare column and the overflow map, and store those NULLs too.
 - **Confirm a job only when it has covered all of the tenant's rows,** including archived ones that could come back.
 - **Start a preview again if the layout changes.** It goes on reading the place that the field had.
 - **Upgrade everything that reads a layout before you use a plan.** A release from before plans ignores one, and loses it if it saves the layout. It refuses a layout that's setting misfits aside.
@@ -130,6 +132,7 @@ For each call:
 - **Converting.** Among texts, integers, booleans and dates, a value becomes the one of the new kind that's written in exactly the same way, and is a misfit only if there is none. Decimals are only tested.
 - **Jobs.** A job is refused for good once it has ended, and so is one from a layout with another name. No other is refused as `not_pending`. `moves()` and `cleanups()` list just the pending jobs, once each.
 - **Rows.** A write or a job changes only its own places in a row. A write to a moving field also does the move's work for that row.
+- **Spelling.** `get`, `set`, `to_record`, `copy_value`, `clear` and a preview's `add` refuse a row that spells an offered column in another ASCII case. They refuse no row because of a column that matches none. So a read never overlooks a value for its column's case, and a cleanup never leaves one.
 - **Freeing.** A freed place waits until its own cleanup is confirmed. Every column is free, is used by a field or has a cleanup listed.
 - **Order.** `layout.fields` stays in the order that fields were added. A renamed one keeps its position, and a set-aside one comes last.
 - A refused call changes nothing, and no call panics.
@@ -154,6 +157,7 @@ The proofs above hold for any layout that passes. Damage that leaves a consisten
 - which field `improve_all` serves first, and which of its better places each gets
 - the order of misfits that are equally common
 - which `Problem` most refusals give
+- that translating a record takes time in proportion to its size
 - the exact form of the JSON, and so that what an earlier release saved still loads.
 
 The tests also run long random histories beside a model that has no columns.

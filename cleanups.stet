@@ -101,7 +101,7 @@ pub fn Layout.clear(self, edit row: Row, cleanup: Cleanup) fails Problem {
     place == cleanup.place or row.at(place) == (old row).at(place)
   }
 
-  @check_tenant(row)
+  check_row(row, @tenant, @columns)
   if not @is_waiting_for(cleanup) { fail Problem.not_pending }
   row.put(cleanup.place, none)
 }

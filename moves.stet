@@ -198,12 +198,13 @@ pub fn Layout.copy_value(self, edit row: Row, move: Move) fails Problem {
       and @fields[move.field].can_carry(old row.at(move.from)))
   claim if fails { identical(row, old row) }
   claim (fails :not_pending) == (@can_take(old row) and not @is_running(move))
+  claim if fails and @can_take(old row) and @is_running(move) { fails :cannot_convert(_) }
   claim if succeeds { @fields[move.field].is_carried(row, old row.at(move.from)) }
   claim every place: Place {
     move.to.occupies(place) or row.at(place) == (old row).at(place)
   }
 
-  @check_tenant(row)
+  check_row(row, @tenant, @columns)
   if not @is_running(move) { fail Problem.not_pending }
   @fields[move.field].carry(edit row, move.field, row.at(move.from))
 }

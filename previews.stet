@@ -20,6 +20,7 @@ pub type Preview {
   // In the order that they were met.
   tallies: Map<Value, Int> = Map(),
 }
+  claim has_distinct_names(@columns)
   claim @counts.empty >= 0
     and @counts.converted >= 0
     and @counts.replaced >= 0
@@ -76,7 +77,7 @@ pub fn Preview.add(edit self, row: Row) -> Outcome fails Problem {
     }
   }
 
-  if row.tenant != @tenant { fail Problem.wrong_tenant(row.tenant) }
+  check_row(row, @tenant, @columns)
 
   // This would take centuries, but no call may panic.
   if @rows == Int.max_value() { fail Problem.too_many_rows }

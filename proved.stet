@@ -56,6 +56,11 @@ pub fn History.new(take layout: Layout) -> History {
 pub fn History.read(self) -> Record {
   claim succeeds and every name: Text { result.get(name) == @expected.get(name) }
 
+  // A column that wasn't offered is free, so the row has none.
+  prove every name, _ in @row.columns {
+    not @layout.is_free(:column(name)) and @layout.columns.has(name)
+  }
+
   @layout.to_record(@row)
 }
 

@@ -9,7 +9,7 @@ pub fn Layout.get(self, row: Row, name: Str) -> Value? fails Problem {
   claim succeeds == (@can_take(row) and @fields.has(name))
   claim if succeeds { result == @value_in(row, name) }
 
-  @check_tenant(row)
+  check_row(row, @tenant, @columns)
   row.at(@field(name).place)
 }
 
@@ -33,7 +33,11 @@ pub fn Layout.set(self, edit row: Row, name: Str, value: Value?) fails Problem {
     }
   }
 
-  @check_tenant(row)
+  check_row(row, @tenant, @columns)
+  @write(edit row, name, value)
+}
+
+fn Layout.write(self, edit row: Row, name: Str, value: Value?) fails Problem {
   field = @field(name)
   if value is some(given) and not field.definition.kind.accepts(given) {
     fail Problem.does_not_fit(name)
@@ -49,7 +53,7 @@ pub fn Layout.to_record(self, row: Row) -> Record fails Problem {
     every name: Text { result.get(name) == @value_in(row, name) }
   }
 
-  @check_tenant(row)
+  check_row(row, @tenant, @columns)
   var record = Record()
   for name, field in @fields {
     if row.at(field.place) is some(value) { record[name] = value }
@@ -83,15 +87,44 @@ pub fn Layout.to_row(self, record: Record) -> Row fails Problem {
       field.is_carried(row, if _rest.has(other) { none } else { record.get(other) })
     }
 
-    @set(edit row, name, value)
+    // `set` would check the whole row again for each field.
+    @write(edit row, name, value)
   }
 
   row
 }
 
-// Another tenant keeps other fields in the same columns.
-fn Layout.check_tenant(self, row: Row) fails Problem {
-  if row.tenant != @tenant { fail Problem.wrong_tenant(row.tenant) }
+// Refuses another tenant's row, which keeps other fields in the same columns. It also refuses one
+// that spells an offered column in another case, since that column would pass for NULL.
+fn check_row(row: Row, tenant: Str, offered: Map<Text, Column>) fails Problem {
+  proved require has_distinct_names(offered)
+  claim succeeds == (row.tenant == tenant and not row.misspells(offered))
+  claim (fails :wrong_tenant(_)) == (row.tenant != tenant)
+  claim if fails :wrong_case(name) { row.columns.has(name) and rows.is_misspelling(name, offered) }
+  claim never (fails :not_pending)
+
+  if row.tenant != tenant { fail Problem.wrong_tenant(row.tenant) }
+
+  // A row and a table can both be wide, so this doesn't compare each pair of names.
+  var others = Map<Text, Text>()
+  for name, _ in row.columns {
+    invariant every key, other in others {
+      row.columns.has(other) and not offered.has(other) and other.lower_ascii() == key
+    }
+
+    invariant every done, _ in row.columns {
+      _rest.has(done) or offered.has(done) or others.has(done.lower_ascii())
+    }
+
+    if not offered.has(name) { others[name.lower_ascii()] = name }
+  }
+
+  if others.is_empty() { return }
+  for name, _ in offered {
+    invariant every done, _ in offered { _rest.has(done) or not others.has(done.lower_ascii()) }
+
+    if others.get(name.lower_ascii()) is some(spelled) { fail Problem.wrong_case(spelled) }
+  }
 }
 
 pub spec fn Layout.can_take(self, row: Row) -> Bool {
