@@ -59,10 +59,15 @@ pub fn Value.convert(self, kind: Kind) -> Value? {
   claim if result is some(converted) { kind.accepts(converted) }
   claim if kind.accepts(self) { result == self }
 
-  // The result is the value of that kind which is written just as this one is, if there is one.
+  // A conversion never makes a date that SQL doesn't have.
+  claim if self is not :date(_) and result is some(:date(date)) { 1 <= date.year <= 9999 }
+
+  // Apart from those, the result is the value of that kind which is written just as this one is.
   claim if self is not :decimal(_) and kind is not :decimal {
     every other: Value {
-      (result == other) == (kind.accepts(other) and other.written() == @written())
+      is_ruled_out = self is :text(_) and other is :date(date) and date.year == 0
+      (result == other)
+        == (kind.accepts(other) and other.written() == @written() and not is_ruled_out)
     }
   }
 
