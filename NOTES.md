@@ -20,6 +20,7 @@
 13. Altering a column never changes what a record reads.
 14. A free column that was altered is handed out just as if it had been offered that way from the start.
 15. A row is never read, written, copied or cleared as if a column were empty just because it's spelled in another case.
+16. A text never converts to a date in the year 0.
 
 ## Other rules
 - A text's length is counted in Unicode code points.
@@ -27,6 +28,7 @@
 - A row is checked before anything else about a call: first its tenant, and then its columns' case, even a free column's. If several are in the wrong case, the refusal names one for the column that was offered first. `Row.at` knows no layout, so it looks a name up exactly and refuses nothing.
 - Fields stay in the order that they were added. Among equal columns, the first that was listed is used.
 - A value converts by its spelling: 12 and "12", 12 and 12.0, "1.50" and 1.5, true and "true", and a date and "2027-01-08". Text such as "007", "+44" or "" isn't a number, 1 and "TRUE" aren't booleans, and "2027-01-08T09:30" isn't a date.
+- A date in the year 0 can still be written, moved, turned into a text or given as a plan's replacement, since none of those converts a text to a date.
 - Without a plan, lengthening a field or changing whether it's searchable takes effect at once if its place allows it. Shortening one is a move that stays in place, in a column or in overflow, and checks the values. If it's also made searchable and its place has no index, it moves.
 - A plan that asks for nothing is the same as none, but one that only trims counts, even if the field isn't a text.
 - Without replacements, a change between kinds that share no value starts its move, and every value is a misfit.

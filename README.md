@@ -64,7 +64,7 @@ It's refused as `column_needed_by(field)` if the column would be too short, of t
 `change` and `preview` take an optional `Plan`, which says what becomes of each value:
 1. If it `trims`, a text loses the spaces, tabs, carriage returns and line feeds at both ends.
 2. An exact match in `replacements` is replaced once, with a new value or with none. This is also the way between kinds that share no value, such as integer and boolean.
-3. Any other value is converted, and never rounded or cut short.
+3. Any other value is converted, and never rounded or cut short. A text becomes a date only for the years 0001 to 9999.
 4. One that can't be is a misfit. Misfits `:stop` the copy or the write, which is the default, or you can `:drop` them or `:set_aside(name)`.
 
 ```stet
@@ -104,6 +104,8 @@ The package can't see your rows, so its guarantees depend on these:
 - **Confirm a job only when it has covered all of the tenant's rows,** including archived ones that could come back.
 - **Start a preview again if the layout changes.** It goes on reading the place that the field had.
 - **Upgrade everything that reads a layout before you use a plan.** A release from before plans ignores one, and loses it if it saves the layout. It refuses a layout that's setting misfits aside.
+- **Copy every row again if you upgrade during a move to a date.** Earlier releases turned a text in the year 0000 into a date.
+- **Expect the database to refuse some values that the package accepts,** such as a date in the year 0 that you write or put in a plan, a text with a NUL, or a text that's too long for its index. A preview can't foresee that, and a plan doesn't treat such a value as a misfit. The row then hasn't been copied, so correct its value or cancel the move.
 - **Store the JSON as text.** A store that sorts an object's keys, as `jsonb` does, changes the order of a layout's fields and columns. A reader that uses floats, as JavaScript's does, rounds a row's numbers of over 15 digits.
 
 ## What's proved
@@ -129,7 +131,7 @@ For each call:
 - **Writing.** If a move drops misfits or sets them aside, any value of the old kind can be saved.
 - **Previewing.** Each row adds one to the right count. `misfits()` lists the first 1,000 distinct misfits once each, with their full counts, commonest first.
 - **Improving.** `improve` starts a move just when a field that isn't moving has a better place to go to: a column instead of overflow, or a narrower column. For a field that isn't searchable, any place is better than an indexed column, even overflow. `improve_all` does the same until no other field has a better place free, and returns the moves that it started.
-- **Converting.** Among texts, integers, booleans and dates, a value becomes the one of the new kind that's written in exactly the same way, and is a misfit only if there is none. Decimals are only tested.
+- **Converting.** Among texts, integers, booleans and dates, a value becomes the one of the new kind that's written in exactly the same way, and is a misfit only if there is none, or if it's a text in the year 0000. No conversion makes a date in that year. Decimals are only tested.
 - **Jobs.** A job is refused for good once it has ended, and so is one from a layout with another name. No other is refused as `not_pending`. `moves()` and `cleanups()` list just the pending jobs, once each.
 - **Rows.** A write or a job changes only its own places in a row. A write to a moving field also does the move's work for that row.
 - **Spelling.** `get`, `set`, `to_record`, `copy_value`, `clear` and a preview's `add` refuse a row that spells an offered column in another ASCII case. They refuse no row because of a column that matches none. So a read never overlooks a value for its column's case, and a cleanup never leaves one.

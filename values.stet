@@ -62,7 +62,7 @@ pub fn Value.convert(self, kind: Kind) -> Value? {
   // A conversion never makes a date that SQL doesn't have.
   claim if self is not :date(_) and result is some(:date(date)) { 1 <= date.year <= 9999 }
 
-  // Apart from those, the result is the value of that kind which is written just as this one is.
+  // Otherwise the result is the value of that kind that's written just as this one is, if any is.
   claim if self is not :decimal(_) and kind is not :decimal {
     every other: Value {
       is_ruled_out = self is :text(_) and other is :date(date) and date.year == 0
@@ -118,6 +118,9 @@ fn Kind.parse(self, text: Str) -> Value? {
       if value.spelling() == text.without_trailing_zeros() { value } else { none }
     }
     :boolean => if text == "true" or text == "false" { :boolean(text == "true") } else { none }
-    :date => :date(try time.Date.parse(text))
+    :date => {
+      date = try time.Date.parse(text)
+      if date.year >= 1 { :date(date) } else { none }  // SQL has no year 0.
+    }
   }
 }

@@ -127,10 +127,11 @@ test "the largest numbers convert, and the next ones don't" {
   expect Value.integer(9_223_372_036_855).convert(:decimal) is none
 }
 
-test "every value survives a trip through text" (value: Value) {
+test "every value survives a trip through text, but for a date in the year 0" (value: Value) {
+  expected: Value? = if value is :date(date) and date.year == 0 { none } else { value }
   kinds: List<Kind> = [:long_text, :integer, :decimal, :boolean, :date]
   for kind in kinds.filter(kind => kind.accepts(value)) {
-    expect value.convert(:long_text)?.convert(kind) == value
+    expect value.convert(:long_text)?.convert(kind) == expected
   }
 }
 
