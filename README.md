@@ -140,7 +140,7 @@ For each call:
 - A refused call changes nothing, and no call panics.
 
 **Where the proofs stop.**
-- They cover the `Row` and the `Layout` that you pass in, and not your database. So they take your word that a column is as you described it and was empty, that a row isn't a raw copy, and that a job you confirm has covered every row.
+- They cover the `Row` and the `Layout` that you pass in, and not your database. So they take your word that a column is as you described it and was empty, that a row is this layout's, was read together with it and isn't a raw copy, and that a job you confirm has covered every row.
 - They follow one layout forward. If you restore a layout from a backup, or make a new one for the same tenant, an old job can pass for a new one, so discard the jobs that you've queued.
 - A layout that has run out of versions, as only a damaged one can, refuses every change, and `improve_all` starts no move.
 - Those that go through `improve_all` or `misfits()` assume that std's sorts work as their authors say.
@@ -159,6 +159,7 @@ The proofs above hold for any layout that passes. Damage that leaves a consisten
 - which field `improve_all` serves first, and which of its better places each gets
 - the order of misfits that are equally common
 - which `Problem` most refusals give
+- that the snapshots, locks, commits and names under "Your part" are enough. The tests use a small stand-in for Postgres, and no real one
 - that translating a record takes time in proportion to its size
 - the exact form of the JSON, and so that what an earlier release saved still loads.
 

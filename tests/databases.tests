@@ -1,7 +1,7 @@
 // Callers that do their part, while other connections use the same database.
 import json
 import sparecolumns { Cleanup, Column, Layout, Plan, Record, Value }
-import ./callers { allowed_readers, allowed_workers, layout_name, small_table }
+import ./callers { Reader, Worker, allowed_readers, allowed_workers, layout_name, small_table }
 import ./floors { Table }
 import ./helpers { plain }
 
@@ -15,7 +15,7 @@ fn clean_up(edit table: Table, cleanup: Cleanup, edit commits: List<Table>) {
   commits.push(table)
 }
 
-test "a reader never sees a deleted field's value in a new field" {
+test "a reader that does its part never sees a deleted field's value in a new field" {
   var table = small_table(), commits: List<Table> = [table]
   cleanup = table.layout.remove("floor")[0]
   commits.push(table)
@@ -26,9 +26,13 @@ test "a reader never sees a deleted field's value in a new field" {
   for reader in allowed_readers() {
     if reader.read(commits) is some(record) { expect record == floor(:text("12")) }
   }
+
+  // README.md rules this one out, since one transaction isn't enough, even with a late lock.
+  late = Reader { isolation: :read_committed, is_layout_first: false, locks_layout: true }
+  expect late.read(commits) == Map.of_pairs([("pin", Value.text("12"))])
 }
 
-test "a reader never loses sight of a field that's moved" {
+test "a reader that does its part never loses sight of a field that's moved" {
   var table = small_table(), commits: List<Table> = [table]
   move = table.start("floor", :integer, Plan {})
   commits.push(table)
@@ -47,8 +51,13 @@ test "a move copies the row of a writer that its change waited for" {
   var table = small_table()
   table.rows.push(table.layout.to_row(floor(:text("7"))))
   _ = table.start("floor", :integer, Plan {})
+  var uncommitted = copy table
   each(allowed_workers()).run_jobs(edit table)
   expect table.values("floor") == [:integer(12), :integer(7)]
+
+  // README.md rules this one out.
+  Worker { isolation: :repeatable_read, commits_first: false }.run_jobs(edit uncommitted)
+  expect uncommitted.values("floor") == [:integer(12), none]
 }
 
 // Each way to start a job.
