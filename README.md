@@ -32,7 +32,7 @@ It prints `int_1: 12`.
 ## Calls
 | To | Call |
 |-|-|
-| Describe the table | `Layout.new(name, columns)`, `add_column`, `alter_column` |
+| Describe the table | `Layout.new(tenant, columns)`, `add_column`, `alter_column` |
 | Manage fields | `add`, `change`, `rename`, `remove`, and `best_place` to ask first |
 | See what a change would do | `preview`, then its `add` on every row, and its `counts` and `misfits()` |
 | Find the column to search | `field(name).place`, which is complete at every stage of a move |
@@ -91,7 +91,7 @@ A preview changes nothing and keeps no rows. `add` returns the row's `Outcome`, 
 
 ## Your part
 The package can't see your rows, so its guarantees depend on these:
-- **Give each layout a name that no other layout has,** such as "acme/orders". A layout serves one tenant in one table, and its name is all that tells its jobs and rows from another's. The name is the `tenant` of the `Layout`, of its jobs and of each `Row`, so take a row's from where that row is stored, and run a job only on its own layout's rows. If two saved layouts share a name, stop their jobs and discard the queued ones, change `"tenant"` in each layout's JSON and in any saved rows, and resume from `moves()` and `cleanups()`.
+- **Give each layout a name that no other layout has,** such as "acme/orders". A layout serves one tenant in one table, and its name is all that tells its jobs and rows from another's. The name is the `tenant` of the `Layout`, of its jobs and of each `Row`, so take a row's from where that row is stored, and run a job only on its own layout's rows. If two saved layouts share a name, stop all that uses them, discard their queued jobs and cached copies, change `"tenant"` in each layout's JSON and in any saved rows, and resume from `moves()` and `cleanups()`.
 - **Start with empty columns.** `Layout.new` and `add_column` take your word that none of the tenant's rows has anything in those columns, even a default, and `Layout.new` that none has anything in overflow. A new field would show whatever is there.
 - **Never let a layout promise more than the table has.** Widen or index a column before you call `alter_column`. To narrow one or drop its index, first have every tenant's layout accept that, since any of them may refuse. To change its kind, do the same, and hold off changes to fields until the table has caught up. Altering the table has to keep each live value and each NULL as it is.
 - **Build each new row with `to_row`, and write values with `set`.** To duplicate a row, use `to_row(to_record(row))`. A raw copy, such as `INSERT … SELECT` or a row from a backup, can get past a job, and then show a deleted field's value in a new field, or lose a moving one's.
