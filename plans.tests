@@ -1,10 +1,9 @@
 import time
+import ./tests/helpers { replacing }
 
 fn outcome(plan: Plan, value: Value?, kind: Kind) -> Outcome {
   plan.check(:long_text, kind).outcome(value, kind)
 }
-
-fn replacing(from: Value, to: Value?) -> Plan { Plan { replacements: [Replacement { from, to }] } }
 
 test "with no plan, a value converts as it always has" (value: Value, kind: Kind) {
   expected: Outcome = if value.convert(kind) is some(to) { :converted(to) } else { :misfit(value) }
@@ -26,24 +25,20 @@ test "trimming leaves every other kind of space" {
 }
 
 test "a match is replaced after trimming, exactly, and even if it could be converted" {
-  plan = Plan { ..replacing(:text("0"), none), trims: true }
+  plan = Plan { ..replacing([(:text("0"), none)]), trims: true }
   expect outcome(plan, :text(each("0", " 0 ")), :decimal) == :replaced(none)
   expect outcome(plan, :text("0.0"), :decimal) == :converted(:decimal(0.0))
-  expect outcome(replacing(:text("n/a"), none), :text("N/A"), :integer) == :misfit(:text("N/A"))
+  expect outcome(replacing([(:text("n/a"), none)]), :text("N/A"), :integer) == :misfit(:text("N/A"))
 }
 
 test "a new value is neither trimmed nor replaced again" {
-  replacements: List<Replacement> = [
-    Replacement { from: :text("a"), to: :text("b") },
-    Replacement { from: :text("b"), to: :text(" c ") },
-  ]
-  plan = Plan { trims: true, replacements }
+  plan = Plan { ..replacing([(:text("a"), :text("b")), (:text("b"), :text(" c "))]), trims: true }
   expect outcome(plan, :text("a"), :long_text) == :replaced(:text("b"))
   expect outcome(plan, :text("b"), :long_text) == :replaced(:text(" c "))
 }
 
 test "a row without a value isn't a row with an empty text" {
-  plan = replacing(:text(""), :integer(0))
+  plan = replacing([(:text(""), :integer(0))])
   expect outcome(plan, none, :integer) == :empty
   expect outcome(plan, :text(""), :integer) == :replaced(:integer(0))
 }
@@ -55,19 +50,19 @@ test "a value of any kind can be replaced" {
     (:boolean, :boolean(false)),
     (:date, :date(time.Date { year: 1900, month: 1, day: 1 })),
   )
-  plan = Plan { ..replacing(value, :text("unknown")), trims: true }
+  plan = Plan { ..replacing([(value, :text("unknown"))]), trims: true }
   expect plan.check(kind, :long_text).outcome(value, :long_text) == :replaced(:text("unknown"))
 }
 
 test "an old value can be as long as its field, and have spaces if the plan doesn't trim" {
-  expect replacing(:text("ééé"), none).check(:text(3), :integer) succeeds
-  expect replacing(:text("éééé"), none).check(:text(3), :integer) fails :never_matches(_)
-  expect replacing(:text(" a "), none).check(:text(3), :integer) succeeds
+  expect replacing([(:text("ééé"), none)]).check(:text(3), :integer) succeeds
+  expect replacing([(:text("éééé"), none)]).check(:text(3), :integer) fails :never_matches(_)
+  expect replacing([(:text(" a "), none)]).check(:text(3), :integer) succeeds
 }
 
 test "a new value has to be short enough" {
-  expect replacing(:text("a"), :text("éé")).check(:long_text, :text(2)) succeeds
-  expect replacing(:text("a"), :text("abc")).check(:long_text, :text(2)) fails :bad_replacement(
+  expect replacing([(:text("a"), :text("éé"))]).check(:long_text, :text(2)) succeeds
+  expect replacing([(:text("a"), :text("abc"))]).check(:long_text, :text(2)) fails :bad_replacement(
     :text("abc")
   )
 }

@@ -1,6 +1,6 @@
 import json
-import sparecolumns { Column, Definition, Kind, Layout, Move, Plan, Record, Row, Value }
-import ./helpers { plain, searchable }
+import sparecolumns { Column, Kind, Layout, Plan, Record, Row, Value }
+import ./helpers { plain, searchable, start }
 
 fn unindexed(name: Str, kind: Kind) -> Column { Column { name, kind } }
 
@@ -24,10 +24,6 @@ fn record_a() -> Record {
 }
 
 fn row_a() -> Row { office().to_row(record_a()) }
-
-fn start(edit layout: Layout, name: Str, definition: Definition, plan: Plan = Plan {}) -> Move {
-  layout.change(name, definition, plan) else panic("that change needs a move")
-}
 
 fn expect_needed_by(name: Str, edit layout: Layout, column: Column) {
   before = json.encode(layout)

@@ -1,7 +1,7 @@
 import json
 import sparecolumns { Column, Field, Layout, Plan, Record, Row, Value }
-import ./floors { floor_table, plan_p, texts }
-import ./helpers { empty_layout, plain, searchable }
+import ./floors { floor_table, plan_p }
+import ./helpers { empty_layout, plain, searchable, start, texts }
 
 const aside = Plan { misfits: :set_aside("old") }
 
@@ -84,7 +84,7 @@ test "during the move the name is taken, and the field can't be used" {
 test "the field comes last, isn't searchable, and is an ordinary one from then on" {
   var layout = empty_layout()
   _ = layout.add("size", searchable(:text(10)))
-  move = layout.change("size", searchable(:integer), aside) else panic("that needs a move")
+  move = start(edit layout, "size", searchable(:integer), aside)
   var row = layout.to_row(Map.of_pairs([("size", :text("XL"))]))
   _ = layout.add("later", plain(:text(10)))
   _ = layout.finish_move(move)
@@ -107,7 +107,7 @@ test "the retyped field chooses its place first" {
 test "in overflow, the two fields and the next new one each have their own key" {
   var layout = Layout.new("acme", [])
   _ = layout.add("size", plain(:text(10)))
-  move = layout.change("size", plain(:integer), aside) else panic("that needs a move")
+  move = start(edit layout, "size", plain(:integer), aside)
   rows = ["1", "XL"].map(size => layout.to_row(Map.of_pairs([("size", Value.text(size))])))
   _ = layout.add("next", plain(:text(10)))
   _ = layout.finish_move(move)

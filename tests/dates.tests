@@ -1,8 +1,8 @@
 import sparecolumns { Counts, Kind, Misfit, Plan, Value }
 import time
 import ./callers { small_table }
-import ./floors { Table, replacing, texts }
-import ./helpers { plain }
+import ./floors { Table }
+import ./helpers { plain, replacing, texts }
 
 fn date(year: Int, month: Int, day: Int) -> Value {
   :date(time.Date.of(year, month, day) else panic("there is no such date"))

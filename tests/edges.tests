@@ -3,8 +3,7 @@ import sparecolumns {
   Aside, Cleanup, Column, Counts, Layout, Misfit, OverflowKey, Place, Plan, Problem, Row, Value,
 }
 import ./callers { small_table }
-import ./floors { replacing }
-import ./helpers { plain, searchable }
+import ./helpers { plain, replacing, searchable, start }
 
 const setting_aside = Plan { misfits: :set_aside("floor_old") }
 
@@ -47,8 +46,7 @@ test "in overflow, a move and its misfits take a version and a key each" {
   var layout = Layout.new("acme", [])
   expect layout.add("floor", plain(:text(10))) == key(1)
 
-  expect layout.change("floor", plain(:integer), setting_aside) is not none
-  move = layout.moves()[0]
+  move = start(edit layout, "floor", plain(:integer), setting_aside)
   expect move.to.place == key(2) and move.to.since == 2
   expect move.to.aside == Aside { name: "floor_old", place: key(3) } and layout.version == 3
 

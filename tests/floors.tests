@@ -1,6 +1,6 @@
 // A table whose field "floor" has untidy values, for the tests of plans and previews.
-import sparecolumns { Column, Layout, Move, Plan, Replacement, Row, Value }
-import ./helpers { plain }
+import sparecolumns { Column, Layout, Move, Plan, Row, Value }
+import ./helpers { plain, replacing, start, texts }
 
 pub const floor_columns: List<Column> = [
   Column { name: "text_1", kind: :text(40) },
@@ -12,12 +12,6 @@ pub const floor_columns: List<Column> = [
 // Rows A to H.
 pub const floors: List<Value?> =
   texts(["12", " 7 ", "n/a", "ground", " tbd", "1,200", "1,200", none])
-
-pub fn texts(values: [Str?]) -> List<Value?> { values.map(text => Value.text(try text)) }
-
-pub fn replacing(pairs: [(Value, Value?)]) -> Plan {
-  Plan { replacements: pairs.map(((from, to)) => Replacement { from, to }) }
-}
 
 pub const plan_p = Plan {
   ..replacing([(:text("n/a"), none), (:text("ground"), :integer(0))]),
@@ -36,7 +30,7 @@ pub fn floor_table() -> Table {
 }
 
 pub fn Table.start(edit self, name: Str, kind: sparecolumns.Kind, plan: Plan) -> Move {
-  @layout.change(name, plain(kind), plan) else panic("that change needs a move")
+  start(edit @layout, name, plain(kind), plan)
 }
 
 pub fn Table.copy_all(edit self, move: Move) {

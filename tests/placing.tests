@@ -1,5 +1,5 @@
 import sparecolumns { Column, Definition, Kind, Layout, Problem }
-import ./helpers { empty_layout, plain, searchable }
+import ./helpers { empty_layout, plain, searchable, start }
 
 test "a field gets the narrowest free column that fits, and then overflow" {
   var layout = empty_layout()
@@ -59,7 +59,7 @@ test "fields keep their order when one is removed, moved or changed" {
   var layout = empty_layout()
   for name in ["d", "c", "b", "a"] { _ = layout.add(name, plain(:integer)) }
   _ = layout.remove("d")
-  move = layout.change("c", plain(:date)) else panic("that change needs a move")
+  move = start(edit layout, "c", plain(:date))
   _ = if each(true, false) { layout.finish_move(move) } else { layout.cancel_move(move) }
   expect layout.fields.keys() == ["c", "b", "a"]
 

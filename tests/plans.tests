@@ -1,7 +1,7 @@
 import json
 import sparecolumns { Column, Layout, Misfits, Plan, Problem, Row, Value }
-import ./floors { floor_columns, floor_table, floors, replacing, texts }
-import ./helpers { plain, searchable }
+import ./floors { floor_columns, floor_table, floors }
+import ./helpers { plain, replacing, searchable, texts }
 
 test "replacements bridge integers and booleans, and a misfit stops the copy or is dropped" {
   var table = floor_table()

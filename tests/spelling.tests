@@ -1,6 +1,6 @@
 // Rows whose columns aren't spelled as they were offered.
 import sparecolumns { Column, Counts, Layout, Row, Value }
-import ./helpers { plain }
+import ./helpers { plain, start }
 
 fn floor_layout() -> Layout {
   var layout = Layout.new("acme", [
@@ -33,7 +33,7 @@ test "a row with a column in another case can't be previewed, copied or cleared"
   expect preview.add(row) fails :wrong_case("t1")
   expect preview.counts == Counts {} and preview.rows == 0
 
-  move = layout.change("floor", plain(:integer)) else panic("that change needs a move")
+  move = start(edit layout, "floor", plain(:integer))
   expect layout.copy_value(edit row, move) fails :wrong_case("t1")
 
   cleanup = layout.remove("floor")[0]
