@@ -1,29 +1,27 @@
 import json
 import sparecolumns { Column, Kind, Layout, Plan, Record, Row, Value }
-import ./helpers { plain, searchable, start }
+import ./helpers { indexed, plain, searchable, start, unindexed }
+import ./tables { floor_table }
 
-fn unindexed(name: Str, kind: Kind) -> Column { Column { name, kind } }
-
-fn indexed(name: Str, kind: Kind) -> Column { Column { name, kind, is_indexed: true } }
+const four_columns: List<Column> = [
+  unindexed("text_1", :text(40)),
+  unindexed("text_2", :text(80)),
+  unindexed("int_1", :integer),
+  unindexed("int_2", :integer),
+]
 
 // It has floor in text_1, and seats in int_1.
-fn office() -> Layout {
-  var layout = Layout.new("acme", [
-    unindexed("text_1", :text(40)),
-    unindexed("text_2", :text(80)),
-    unindexed("int_1", :integer),
-    unindexed("int_2", :integer),
-  ])
-  _ = layout.add("floor", plain(:text(10)))
+fn layout_with_seats() -> Layout {
+  var layout = floor_table(columns: four_columns).layout
   _ = layout.add("seats", plain(:integer))
   layout
 }
 
-fn record_a() -> Record {
+fn sample_record() -> Record {
   Map.of_pairs([("floor", :text("12")), ("seats", :integer(4))])
 }
 
-fn row_a() -> Row { office().to_row(record_a()) }
+fn sample_row() -> Row { layout_with_seats().to_row(sample_record()) }
 
 fn expect_needed_by(name: Str, edit layout: Layout, column: Column) {
   before = json.encode(layout)
@@ -32,7 +30,7 @@ fn expect_needed_by(name: Str, edit layout: Layout, column: Column) {
 }
 
 test "a field can be made searchable where it is, once its column has an index" {
-  var layout = office()
+  var layout = layout_with_seats()
   expect layout.change("seats", searchable(:integer)) fails :no_indexed_column("seats")
 
   layout.alter_column(indexed("int_1", :integer))
@@ -40,11 +38,11 @@ test "a field can be made searchable where it is, once its column has an index" 
   expect layout.field("seats").definition == searchable(:integer)
   expect layout.field("seats").place == :column("int_1")
   expect layout.moves().is_empty() and layout.cleanups().is_empty()
-  expect layout.to_record(row_a()) == record_a()
+  expect layout.to_record(sample_row()) == sample_record()
 }
 
 test "a wider column doesn't lengthen its field, but lets it be lengthened where it is" {
-  var layout = office(), row = row_a()
+  var layout = layout_with_seats(), row = sample_row()
   layout.alter_column(unindexed("text_1", :text(200)))
   expect layout.set(edit row, "floor", :text("x".repeat(11))) fails :does_not_fit("floor")
 
@@ -56,7 +54,7 @@ test "a wider column doesn't lengthen its field, but lets it be lengthened where
 }
 
 test "a field can leave overflow for a column that was widened" {
-  var layout = office()
+  var layout = layout_with_seats()
   expect layout.add("notes", plain(:text(100))) is :overflow(_)
   expect layout.improve("notes") is none
 
@@ -65,7 +63,7 @@ test "a field can leave overflow for a column that was widened" {
 }
 
 test "a free column can be given another kind, which survives a restart" {
-  var layout = office()
+  var layout = layout_with_seats()
   layout.alter_column(indexed("int_2", :date))
   layout = json.decode<Layout>(json.encode(layout))
   expect layout.best_place(plain(:integer)) is some(:overflow(_))
@@ -74,7 +72,7 @@ test "a free column can be given another kind, which survives a restart" {
 }
 
 test "an altered column keeps its position, which settles ties" {
-  var layout = office()
+  var layout = layout_with_seats()
   layout.add_column(unindexed("text_3", :text(60)))
   expect layout.best_place(plain(:text(50))) == :column("text_3")
 
@@ -84,7 +82,7 @@ test "an altered column keeps its position, which settles ties" {
 }
 
 test "a field whose column gains an index stays there, unsearchable, until it's improved" {
-  var layout = office()
+  var layout = layout_with_seats()
   layout.alter_column(indexed("int_1", :integer))
   expect layout.field("seats").place == :column("int_1")
   expect layout.field("seats").definition == plain(:integer)
@@ -92,16 +90,16 @@ test "a field whose column gains an index stays there, unsearchable, until it's 
 }
 
 test "a column's name has to be spelled as it was offered" {
-  var layout = office()
+  var layout = layout_with_seats()
   name = each("text_9", "TEXT_1", "text_1 ", "")
   expect layout.alter_column(unindexed(name, :text(200))) fails :unknown_column(name)
-  expect json.encode(layout) == json.encode(office())
+  expect json.encode(layout) == json.encode(layout_with_seats())
 }
 
 test "altering a column raises the version, and repeating that changes nothing" {
-  var layout = office()
+  var layout = layout_with_seats()
   layout.alter_column(unindexed("text_1", :text(200)))
-  expect layout.version > office().version
+  expect layout.version > layout_with_seats().version
 
   once = json.encode(layout)
   layout.alter_column(unindexed("text_1", :text(200)))
@@ -109,16 +107,16 @@ test "altering a column raises the version, and repeating that changes nothing" 
 }
 
 test "a column can be narrowed as far as its field's length, and no further" {
-  var layout = office()
+  var layout = layout_with_seats()
   expect_needed_by("floor", edit layout, unindexed("text_1", each(:text(9), :integer)))
   expect_needed_by("seats", edit layout, unindexed("int_1", each(:decimal, :long_text)))
 
   layout.alter_column(unindexed("text_1", :text(10)))
-  expect layout.to_record(row_a()) == record_a()
+  expect layout.to_record(sample_row()) == sample_record()
 }
 
 test "a column can't lose its index while its field is searchable" {
-  var layout = office()
+  var layout = layout_with_seats()
   layout.alter_column(indexed("int_1", :integer))
   _ = layout.change("seats", searchable(:integer))
   expect_needed_by("seats", edit layout, unindexed("int_1", :integer))
@@ -129,7 +127,7 @@ test "a column can't lose its index while its field is searchable" {
 }
 
 test "a moving field needs both of its columns, and its move goes on if they still suit it" {
-  var layout = office(), row = row_a()
+  var layout = layout_with_seats(), row = sample_row()
   layout.alter_column(indexed("text_2", :text(80)))
   move = start(edit layout, "seats", searchable(:text(20)))
   expect_needed_by("seats", edit layout, indexed("int_1", :text(20)))
@@ -145,7 +143,7 @@ test "a moving field needs both of its columns, and its move goes on if they sti
 }
 
 test "a field that's being shortened in place needs its old length until that's finished" {
-  var layout = office()
+  var layout = layout_with_seats()
   move = start(edit layout, "floor", plain(:text(5)))
   expect_needed_by("floor", edit layout, unindexed("text_1", :text(5)))
 
@@ -154,14 +152,14 @@ test "a field that's being shortened in place needs its old length until that's 
 }
 
 test "a field that's being shortened in place and made searchable needs the index already" {
-  var layout = office()
+  var layout = layout_with_seats()
   layout.alter_column(indexed("text_1", :text(40)))
   expect start(edit layout, "floor", searchable(:text(5))).to.place == :column("text_1")
   expect_needed_by("floor", edit layout, unindexed("text_1", :text(40)))
 }
 
 test "a column that misfits are being set aside in has to hold the field's old kind" {
-  var layout = office(), row = row_a()
+  var layout = layout_with_seats(), row = sample_row()
   layout.set(edit row, "floor", :text("ground"))
   move = start(edit layout, "floor", plain(:integer), Plan { misfits: :set_aside("floor_old") })
   expect_needed_by("floor", edit layout, unindexed("text_2", each(:text(9), :integer)))
@@ -173,7 +171,7 @@ test "a column that misfits are being set aside in has to hold the field's old k
 }
 
 test "a column that's waiting for a cleanup can be altered, and goes on waiting" {
-  var layout = office(), row = row_a()
+  var layout = layout_with_seats(), row = sample_row()
   cleanup = layout.remove("seats")[0]
   layout.alter_column(indexed("int_1", :date))
   expect layout.cleanups() == [cleanup]

@@ -1,18 +1,18 @@
 import json
 import sparecolumns { Column, Field, Layout, Plan, Record, Row, Value }
-import ./floors { floor_table, plan_p }
 import ./helpers { empty_layout, plain, searchable, start, texts }
+import ./untidy { reads_as_at_first, tidying_plan, untidy_table }
 
 const aside = Plan { misfits: :set_aside("old") }
 
 test "misfits are set aside untrimmed, across a restart, and appear when the move is finished" {
-  var table = floor_table()
-  started = table.start("floor", :integer, plan_p)
+  var table = untidy_table()
+  started = table.start("floor", :integer, tidying_plan)
   for at in 0..4 { table.layout.copy_value(edit table.rows[at], started) }
   table.layout = json.decode<Layout>(json.encode(table.layout))
   move = table.layout.moves()[0]
   for at in 4..8 { table.layout.copy_value(edit table.rows[at], move) }
-  expect table.reads_as_at_first() and table.layout.fields.keys() == ["floor"]
+  expect reads_as_at_first(table) and table.layout.fields.keys() == ["floor"]
 
   cleanups = table.layout.finish_move(move)
   expect table.layout.field("floor").place == :column("int_1")
@@ -27,8 +27,8 @@ test "misfits are set aside untrimmed, across a restart, and appear when the mov
 }
 
 test "only a row's latest value is set aside" {
-  var table = floor_table()
-  move = table.start("floor", :integer, plan_p)
+  var table = untidy_table()
+  move = table.start("floor", :integer, tidying_plan)
   table.copy_all(move)
   table.layout.set(edit table.rows[4], "floor", :text("9"))
   table.layout.set(edit table.rows[0], "floor", :text("?"))
@@ -43,21 +43,21 @@ test "only a row's latest value is set aside" {
 }
 
 test "canceling frees the name, and holds the place until it's cleared" {
-  var table = floor_table()
-  move = table.start("floor", :integer, plan_p)
+  var table = untidy_table()
+  move = table.start("floor", :integer, tidying_plan)
   table.copy_all(move)
   expect table.layout.add("floor_old", plain(:text(10))) fails :duplicate_field("floor_old")
 
   cleanups = table.layout.cancel_move(move)
-  expect table.reads_as_at_first() and table.layout.cleanups() == cleanups
+  expect reads_as_at_first(table) and table.layout.cleanups() == cleanups
   expect cleanups.map(cleanup => cleanup.place) == [:column("int_1"), :column("text_2")]
   expect table.layout.add("floor_old", plain(:text(10))) is :overflow(_)
   expect table.values("floor_old").all(value => value is none)
 }
 
 test "removing the moving field does the same" {
-  var table = floor_table()
-  move = table.start("floor", :integer, plan_p)
+  var table = untidy_table()
+  move = table.start("floor", :integer, tidying_plan)
   table.copy_all(move)
   expect table.layout.remove("floor").map(cleanup => cleanup.place)
     == [:column("text_1"), :column("int_1"), :column("text_2")]
@@ -67,7 +67,7 @@ test "removing the moving field does the same" {
 }
 
 test "during the move the name is taken, and the field can't be used" {
-  var layout = floor_table().layout, row = Row { tenant: "acme" }
+  var layout = untidy_table().layout, row = Row { tenant: "acme" }
   _ = layout.add("team", plain(:boolean))
   _ = layout.change("floor", plain(:integer), aside)
   before = json.encode(layout)
@@ -99,7 +99,7 @@ test "the field comes last, isn't searchable, and is an ordinary one from then o
 }
 
 test "the retyped field chooses its place first" {
-  var table = floor_table()
+  var table = untidy_table()
   move = table.start("floor", :text(4), aside)
   expect move.to.place == :column("text_2") and move.to.aside?.place is some(:overflow(_))
 }

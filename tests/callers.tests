@@ -1,8 +1,7 @@
 // What "Your part" in README.md lets a caller do, and what Postgres then shows it. This stands in
 // for both, so change it whenever those duties change.
-import sparecolumns { Column, Layout, Record, Row }
-import ./floors { Table }
-import ./helpers { plain }
+import sparecolumns { Record }
+import ./tables { Table }
 
 pub fn layout_name(tenant: Str, table: Str) -> Text { "{tenant}/{table}" }
 
@@ -66,15 +65,4 @@ pub fn Worker.run_jobs(self, edit table: Table) {
     for edit row in table.rows[..visible] { table.layout.clear(edit row, cleanup) }
     table.layout.confirm_cleared(cleanup)
   }
-}
-
-// Its field "floor" is in the only text column, and its one row has "12".
-pub fn small_table(name: Str = "acme") -> Table {
-  var layout = Layout.new(name, [
-    Column { name: "text_1", kind: :text(40) },
-    Column { name: "int_1", kind: :integer },
-  ])
-  _ = layout.add("floor", plain(:text(10)))
-  rows: List<Row> = [layout.to_row(Map.of_pairs([("floor", :text("12"))]))]
-  Table { layout, rows }
 }

@@ -1,9 +1,9 @@
 // Callers that do their part, while other connections use the same database.
 import json
 import sparecolumns { Cleanup, Column, Layout, Plan, Record, Value }
-import ./callers { Reader, Worker, allowed_readers, allowed_workers, layout_name, small_table }
-import ./floors { Table }
+import ./callers { Reader, Worker, allowed_readers, allowed_workers, layout_name }
 import ./helpers { plain }
+import ./tables { Table, floor_table }
 
 fn floor(value: Value) -> Record { Map.of_pairs([("floor", value)]) }
 
@@ -16,7 +16,7 @@ fn clean_up(edit table: Table, cleanup: Cleanup, edit commits: List<Table>) {
 }
 
 test "a reader that does its part never sees a deleted field's value in a new field" {
-  var table = small_table(), commits: List<Table> = [table]
+  var table = floor_table(), commits: List<Table> = [table]
   cleanup = table.layout.remove("floor")[0]
   commits.push(table)
   clean_up(edit table, cleanup, edit commits)
@@ -33,7 +33,7 @@ test "a reader that does its part never sees a deleted field's value in a new fi
 }
 
 test "a reader that does its part never loses sight of a field that's moved" {
-  var table = small_table(), commits: List<Table> = [table]
+  var table = floor_table(), commits: List<Table> = [table]
   move = table.start("floor", :integer, Plan {})
   commits.push(table)
   table.copy_all(move)
@@ -48,7 +48,7 @@ test "a reader that does its part never loses sight of a field that's moved" {
 }
 
 test "a move copies the row of a writer that its change waited for" {
-  var table = small_table()
+  var table = floor_table()
   table.rows.push(table.layout.to_row(floor(:text("7"))))
   _ = table.start("floor", :integer, Plan {})
   var uncommitted = copy table
@@ -65,7 +65,7 @@ type Start = change | set_aside | improve | improve_all | remove | finish_move |
 
 test "no job misses a row that was inserted while the call that started it waited" {
   start = each(Start.all)
-  var table = small_table()
+  var table = floor_table()
   table.layout.add_column(Column { name: "text_2", kind: :text(10) })
   if start is :finish_move | :cancel_move {
     table.copy_all(table.start("floor", :integer, Plan {}))
@@ -91,8 +91,8 @@ test "no job misses a row that was inserted while the call that started it waite
 
 test "one tenant's two tables refuse each other's cleanups and rows" {
   (own, other) = each(("orders", "contacts"), ("contacts", "orders"))
-  var table = small_table(layout_name("acme", own))
-  var neighbor = small_table(layout_name("acme", other))
+  var table = floor_table(name: layout_name("acme", own))
+  var neighbor = floor_table(name: layout_name("acme", other))
   cleanups = table.layout.remove("floor")
   foreign = neighbor.layout.remove("floor")[0]
 
@@ -103,7 +103,7 @@ test "one tenant's two tables refuse each other's cleanups and rows" {
 }
 
 test "a saved layout can be given a name of its own, and goes on with its jobs" {
-  var table = small_table("acme")
+  var table = floor_table(name: "acme")
   queued = table.layout.remove("floor")[0]
   saved = json.encode(table.layout).replace(`"tenant":"acme"`, `"tenant":"acme/orders"`)
   var layout = json.decode<Layout>(saved)

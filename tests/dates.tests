@@ -1,24 +1,17 @@
 import sparecolumns { Counts, Kind, Misfit, Plan, Value }
 import time
-import ./callers { small_table }
-import ./floors { Table }
 import ./helpers { plain, replacing, texts }
+import ./tables { floor_table }
 
 fn date(year: Int, month: Int, day: Int) -> Value {
   :date(time.Date.of(year, month, day) else panic("there is no such date"))
 }
 
-const edges: List<Value?> = texts(["0000-01-01", "0000-12-31", "0001-01-01", "9999-12-31"])
-
-fn edge_table() -> Table {
-  var table = small_table()
-  table.rows = List.filled(edges.size, table.rows[0])
-  for at, edge in edges { table.layout.set(edit table.rows[at], "floor", edge) }
-  table
-}
+// The first two are in the year 0, and the others are the first and last dates that SQL has.
+const edge_days: List<Str?> = ["0000-01-01", "0000-12-31", "0001-01-01", "9999-12-31"]
 
 test "a preview counts a text in the year 0 as a misfit" {
-  table = edge_table()
+  table = floor_table(edge_days)
   var preview = table.layout.preview("floor", plain(:date))
   for row in table.rows { _ = preview.add(row) }
   expect preview.counts == Counts { converted: 2, misfits: 2 }
@@ -29,7 +22,7 @@ test "a preview counts a text in the year 0 as a misfit" {
 }
 
 test "a text in the year 0 stops a move to a date, or is set aside" {
-  var table = edge_table()
+  var table = floor_table(edge_days)
   stopped = table.start("floor", :date, Plan {})
   expect table.layout.copy_value(edit table.rows[0], stopped) fails :cannot_convert("floor")
   _ = table.layout.cancel_move(stopped)
@@ -42,7 +35,7 @@ test "a text in the year 0 stops a move to a date, or is set aside" {
 }
 
 test "a date in the year 0 can be written, read and moved" {
-  var table = small_table()
+  var table = floor_table()
   _ = table.layout.add("due", plain(:date))
   table.layout.set(edit table.rows[0], "due", date(0, 1, 1))
   expect table.values("due") == [date(0, 1, 1)]
@@ -58,7 +51,7 @@ test "a date in the year 0 can be written, read and moved" {
 }
 
 test "a plan can replace a text with a date in the year 0" {
-  var table = small_table()
+  var table = floor_table()
   move = table.start("floor", :date, replacing([(:text("12"), date(0, 1, 1))]))
   table.copy_all(move)
   _ = table.layout.finish_move(move)

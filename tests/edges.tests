@@ -1,26 +1,22 @@
 // Exact answers where several rules meet: which refusal wins, and which keys and jobs come out.
 import sparecolumns {
-  Aside, Cleanup, Column, Counts, Layout, Misfit, OverflowKey, Place, Plan, Problem, Row, Value,
+  Aside, Cleanup, Counts, Misfit, OverflowKey, Place, Plan, Problem, Row, Value,
 }
-import ./callers { small_table }
-import ./helpers { plain, replacing, searchable, start }
+import ./helpers { plain, replacing, searchable, start, unindexed }
+import ./tables { floor_table }
 
 const setting_aside = Plan { misfits: :set_aside("floor_old") }
 
 fn key(number: Int) -> Place { :overflow(OverflowKey { number }) }
 
 test "a row is refused for the first offered column that's in another case, before its field" {
-  var layout = Layout.new("acme", [
-    Column { name: "T1", kind: :text(40) },
-    Column { name: "N1", kind: :integer },
-  ])
-  _ = layout.add("floor", plain(:text(10)))
+  layout = floor_table(columns: [unindexed("T1", :text(40)), unindexed("N1", :integer)]).layout
   row = Row { tenant: "acme", columns: Map.of_pairs([("n1", :integer(1)), ("t1", :text("12"))]) }
   expect layout.get(row, each("floor", "gone")) fails :wrong_case("t1")
 }
 
 test "removing a field that's being shortened in place gives one cleanup" {
-  var table = small_table()
+  var table = floor_table()
   expect table.start("floor", :text(5), Plan {}).to.place == :column("text_1")
 
   cleanups = table.layout.remove("floor")
@@ -36,15 +32,15 @@ test "a change is refused for its replacements, then its place, then its set-asi
     (searchable(:integer), taken, Problem.no_indexed_column("floor")),
     (plain(:integer), taken, Problem.duplicate_field("floor")),
   )
-  var layout = small_table().layout, refusals = List<Problem>()
+  var layout = floor_table().layout, refusals = List<Problem>()
   _ = layout.change("floor", definition, plan) catch e { refusals.push(e) }
   _ = layout.preview("floor", definition, plan) catch e { refusals.push(e) }
   expect refusals == [problem, problem] and layout.version == 3
 }
 
 test "in overflow, a move and its misfits take a version and a key each" {
-  var layout = Layout.new("acme", [])
-  expect layout.add("floor", plain(:text(10))) == key(1)
+  var layout = floor_table(columns: []).layout
+  expect layout.field("floor").place == key(1)
 
   move = start(edit layout, "floor", plain(:integer), setting_aside)
   expect move.to.place == key(2) and move.to.since == 2
@@ -56,7 +52,7 @@ test "in overflow, a move and its misfits take a version and a key each" {
 }
 
 test "the set-aside field is added even if there was no misfit" {
-  var table = small_table()
+  var table = floor_table()
   move = table.start("floor", :integer, setting_aside)
   table.copy_all(move)
   _ = table.layout.finish_move(move)
@@ -65,7 +61,7 @@ test "the set-aside field is added even if there was no misfit" {
 }
 
 test "a change between kinds that share no value starts, and copies only the empty rows" {
-  var table = small_table()
+  var table = floor_table()
   _ = table.layout.add("paid", plain(:integer))
   table.rows = [table.layout.to_row(Map.of_pairs([("paid", :integer(1))])), Row { tenant: "acme" }]
 
@@ -80,7 +76,7 @@ test "a change between kinds that share no value starts, and copies only the emp
 }
 
 test "a stored value that's too long for its field can be read, but not written" {
-  layout = small_table().layout
+  layout = floor_table().layout
   value = Value.text("twelfth floor")
   var row = Row { tenant: "acme", columns: Map.of_pairs([("text_1", value)]) }
   expect layout.to_record(row) == Map.of_pairs([("floor", value)])

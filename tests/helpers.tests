@@ -13,6 +13,10 @@ pub const spare_columns: List<Column> = [
 
 pub fn empty_layout() -> Layout { Layout.new("acme", spare_columns) }
 
+pub fn unindexed(name: Str, kind: Kind) -> Column { Column { name, kind } }
+
+pub fn indexed(name: Str, kind: Kind) -> Column { Column { name, kind, is_indexed: true } }
+
 pub fn plain(kind: Kind) -> Definition { Definition { kind } }
 
 pub fn searchable(kind: Kind) -> Definition { Definition { kind, is_searchable: true } }

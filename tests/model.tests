@@ -7,7 +7,7 @@ import sparecolumns {
   Value,
 }
 import ./callers { allowed_readers, layout_name }
-import ./floors { Table }
+import ./tables { Table }
 
 const row_count = 3
 const names: List<Text> = ["a", "b", "c", "d"]
@@ -54,7 +54,7 @@ fn model_tidy(value: Value, plan: Plan) -> Value {
   if plan.trims and value is :text(text) { :text(text.replace(" ", "")) } else { value }
 }
 
-// The ticket's steps, for a sample. Its spaces are all at its ends.
+// The steps under "Untidy values" in README.md, for a sample. Its spaces are all at its ends.
 fn model_outcome(value: Value?, kind: Kind, plan: Plan) -> Outcome {
   tidied = model_tidy(value else return :empty, plan)
   for replacement in plan.replacements {

@@ -1,10 +1,11 @@
 import json
 import sparecolumns { Column, Layout, Misfits, Plan, Problem, Row, Value }
-import ./floors { floor_columns, floor_table, floors }
 import ./helpers { plain, replacing, searchable, texts }
+import ./tables { floor_table }
+import ./untidy { reads_as_at_first, roomy_columns, untidy_table }
 
 test "replacements bridge integers and booleans, and a misfit stops the copy or is dropped" {
-  var table = floor_table()
+  var table = untidy_table()
   _ = table.layout.add("paid", plain(:integer))
   for at, paid in [1, 0, 2] {
     table.layout.set(edit table.rows[at], "paid", :integer(paid))
@@ -28,18 +29,18 @@ test "replacements bridge integers and booleans, and a misfit stops the copy or 
 }
 
 test "a field that's shortened with a plan moves, and keeps its long values until the finish" {
-  var table = floor_table()
+  var table = untidy_table()
   move = table.start("floor", :text(4), Plan { misfits: :drop })
   expect move.to.place == :column("text_2")
   table.copy_all(move)
-  expect table.reads_as_at_first()
+  expect reads_as_at_first(table)
 
   _ = table.layout.finish_move(move)
   expect table.values("floor") == texts(["12", " 7 ", "n/a", none, " tbd", none, none, none])
 }
 
 test "a searchable field can't have a plan unless another indexed column is free" {
-  var columns = copy floor_columns
+  var columns = copy roomy_columns
   columns[0].is_indexed = true
   var layout = Layout.new("acme", columns)
   _ = layout.add("floor", searchable(:text(10)))
@@ -56,7 +57,7 @@ test "a searchable field can't have a plan unless another indexed column is free
 }
 
 test "a value is replaced once, however often its row is copied" {
-  var table = floor_table()
+  var table = untidy_table()
   plan = replacing([(:text("12"), :text("n/a")), (:text("n/a"), :text("none"))])
   move = table.start("floor", :text(10), plan)
   for _ in 0..2 { table.copy_all(move) }
@@ -75,30 +76,30 @@ test "a plan that makes no sense is refused, saying why" {
     (replacing([(:text("not available"), none)]), :never_matches(:text("not available"))),
     (Plan { ..replacing([(:text(" tbd"), none)]), trims: true }, :never_matches(:text(" tbd"))),
   )
-  var layout = floor_table().layout, refusals = List<Problem>()
+  var layout = untidy_table().layout, refusals = List<Problem>()
   _ = layout.preview("floor", plain(:integer), plan) catch e { refusals.push(e) }
   _ = layout.change("floor", plain(:integer), plan) catch e { refusals.push(e) }
   expect refusals == [problem, problem]
-  expect json.encode(layout) == json.encode(floor_table().layout)
+  expect json.encode(layout) == json.encode(untidy_table().layout)
 }
 
 test "a plan that asks for nothing is the same as none" {
   definition = plain(each(:text(4), :text(10), :text(20), :integer))
-  var planned = floor_table().layout, unplanned = floor_table().layout
+  var planned = untidy_table().layout, unplanned = untidy_table().layout
   nothing = Plan { trims: false, replacements: [], misfits: :stop }
   expect planned.change("floor", definition, nothing) == unplanned.change("floor", definition)
   expect json.encode(planned) == json.encode(unplanned)
 }
 
 test "any other plan moves a field, even one that's lengthened or in overflow" {
-  var layout = Layout.new("acme", [])
-  place = layout.add("floor", plain(:text(10)))
+  var layout = floor_table(columns: []).layout
+  place = layout.field("floor").place
   plan = each(Plan { trims: true }, Plan { misfits: :drop }, replacing([(:text("a"), none)]))
   expect layout.change("floor", plain(:text(20)), plan) is some(move) and move.to.place != place
 }
 
 test "a write during the move follows the plan, and still has to fit the old kind" {
-  var table = floor_table()
+  var table = untidy_table()
   plan = Plan { ..replacing([(:text("ground"), :integer(0))]), trims: true, misfits: :drop }
   move = table.start("floor", :integer, plan)
   table.copy_all(move)
@@ -116,7 +117,7 @@ test "a write during the move follows the plan, and still has to fit the old kin
 }
 
 test "a plan ends with its move" {
-  var table = floor_table()
+  var table = untidy_table()
   first = table.start("floor", :text(10), Plan { trims: true, misfits: :drop })
   table.copy_all(first)
   _ = if each(true, false) {

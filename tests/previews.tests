@@ -1,7 +1,8 @@
 import json
 import sparecolumns { Counts, Kind, Misfit, Plan, Preview, Row }
-import ./floors { Table, floor_table, plan_p }
 import ./helpers { plain }
+import ./tables { Table }
+import ./untidy { tidying_plan, untidy_table }
 
 fn preview_of(table: Table, kind: Kind, plan: Plan) -> Preview {
   var preview = table.layout.preview("floor", plain(kind), plan)
@@ -14,24 +15,24 @@ fn listed(preview: Preview) -> List<(Text, Int)> {
 }
 
 test "a preview without a plan finds every untidy value" {
-  table = floor_table()
+  table = untidy_table()
   preview = preview_of(table, :integer, Plan {})
   expect preview.counts == Counts { empty: 1, converted: 1, replaced: 0, misfits: 6 }
   expect listed(preview) == [("1,200", 2), (" 7 ", 1), ("n/a", 1), ("ground", 1), (" tbd", 1)]
-  expect json.encode(table.layout) == json.encode(floor_table().layout)
+  expect json.encode(table.layout) == json.encode(untidy_table().layout)
 }
 
 test "a preview with a plan lists the misfits that are left, trimmed" {
-  table = floor_table()
-  preview = preview_of(table, :integer, plan_p)
+  table = untidy_table()
+  preview = preview_of(table, :integer, tidying_plan)
   expect preview.counts == Counts { empty: 1, converted: 2, replaced: 2, misfits: 3 }
   expect listed(preview) == [("1,200", 2), ("tbd", 1)]
-  expect json.encode(table.layout) == json.encode(floor_table().layout)
+  expect json.encode(table.layout) == json.encode(untidy_table().layout)
 }
 
 test "a preview says what would become of each row" {
-  table = floor_table()
-  var preview = table.layout.preview("floor", plain(:integer), plan_p)
+  table = untidy_table()
+  var preview = table.layout.preview("floor", plain(:integer), tidying_plan)
   expect preview.add(table.rows[1]) == :converted(:integer(7))
   expect preview.add(table.rows[2]) == :replaced(none)
   expect preview.add(table.rows[3]) == :replaced(:integer(0))
@@ -41,12 +42,12 @@ test "a preview says what would become of each row" {
 }
 
 test "a change that's made at once, or where the field is, can be previewed too" {
-  expect preview_of(floor_table(), :text(20), Plan {}).counts == Counts { empty: 1, converted: 7 }
-  expect listed(preview_of(floor_table(), :text(4), Plan {})) == [("1,200", 2), ("ground", 1)]
+  expect preview_of(untidy_table(), :text(20), Plan {}).counts == Counts { empty: 1, converted: 7 }
+  expect listed(preview_of(untidy_table(), :text(4), Plan {})) == [("1,200", 2), ("ground", 1)]
 }
 
 test "a preview refuses a missing or moving field, and another tenant's row" {
-  var table = floor_table(), preview = table.layout.preview("floor", plain(:integer))
+  var table = untidy_table(), preview = table.layout.preview("floor", plain(:integer))
   expect preview.add(Row { ..table.rows[2], tenant: "globex" }) fails :wrong_tenant("globex")
   expect preview.counts == Counts {} and preview.misfits().is_empty()
 
@@ -56,7 +57,7 @@ test "a preview refuses a missing or moving field, and another tenant's row" {
 }
 
 test "only the first 1,000 misfits are listed, and they go on being counted" {
-  layout = floor_table().layout
+  layout = untidy_table().layout
   var preview = layout.preview("floor", plain(:integer), Plan { trims: true })
   var values = List.filled_by(1_001, n => "x{n}")
   values.extend(["x1000", "x1000", " x999", "x999 ", "x500", "x3"])

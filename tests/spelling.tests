@@ -1,14 +1,11 @@
 // Rows whose columns aren't spelled as they were offered.
 import sparecolumns { Column, Counts, Layout, Row, Value }
-import ./helpers { plain, start }
+import ./helpers { plain, start, unindexed }
+import ./tables { floor_table }
 
-fn floor_layout() -> Layout {
-  var layout = Layout.new("acme", [
-    Column { name: "T1", kind: :text(40) },
-    Column { name: "int_1", kind: :integer },
-  ])
-  _ = layout.add("floor", plain(:text(10)))
-  layout
+// floor is in the column that was offered as "T1".
+fn upper_case_layout() -> Layout {
+  floor_table(columns: [unindexed("T1", :text(40)), unindexed("int_1", :integer)]).layout
 }
 
 fn row_with(names: [Str]) -> Row {
@@ -18,7 +15,7 @@ fn row_with(names: [Str]) -> Row {
 }
 
 test "a row with a column in another case can't be read or written" {
-  layout = floor_layout()
+  layout = upper_case_layout()
   given = each(row_with(["t1"]), row_with(["T1", "t1"]), row_with(["id", "t1", "T1"]))
   var row = copy given
   expect layout.get(row, "floor") fails :wrong_case("t1")
@@ -28,7 +25,7 @@ test "a row with a column in another case can't be read or written" {
 }
 
 test "a row with a column in another case can't be previewed, copied or cleared" {
-  var layout = floor_layout(), row = row_with(["t1"])
+  var layout = upper_case_layout(), row = row_with(["t1"])
   var preview = layout.preview("floor", plain(:integer))
   expect preview.add(row) fails :wrong_case("t1")
   expect preview.counts == Counts {} and preview.rows == 0
@@ -43,7 +40,7 @@ test "a row with a column in another case can't be previewed, copied or cleared"
 }
 
 test "a column in another case is refused even if it's free, or was offered later" {
-  var layout = floor_layout()
+  var layout = upper_case_layout()
   row = row_with(["T1", "Late"])
   expect layout.get(row_with(["T1", "INT_1"]), "floor") fails :wrong_case("INT_1")
   expect layout.get(row, "floor") == :text("12")
@@ -53,7 +50,7 @@ test "a column in another case is refused even if it's free, or was offered late
 }
 
 test "another tenant's row is refused as that, however its columns are spelled" {
-  layout = floor_layout()
+  layout = upper_case_layout()
   row = Row { ..row_with(["t1"]), tenant: "globex" }
   var preview = layout.preview("floor", plain(:integer))
   expect layout.to_record(row) fails :wrong_tenant("globex")
@@ -61,7 +58,7 @@ test "another tenant's row is refused as that, however its columns are spelled" 
 }
 
 test "a column that matches no offered one is ignored and kept" {
-  var layout = floor_layout(), row = row_with(["T1"])
+  var layout = upper_case_layout(), row = row_with(["T1"])
   layout.add_column(Column { name: "é", kind: :date })
   other = each("id", "", "t1 ", "t", "É")
   row.columns[other] = :integer(5)
