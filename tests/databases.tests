@@ -4,6 +4,7 @@ import sparecolumns { Cleanup, Column, Layout, Plan, Record, Value }
 import ./callers { Reader, Worker, allowed_readers, allowed_workers, layout_name }
 import ./helpers { plain }
 import ./tables { Table, floor_table }
+import ./world { World }
 
 fn floor(value: Value) -> Record { Map.of_pairs([("floor", value)]) }
 
@@ -109,4 +110,48 @@ test "a saved layout can be given a name of its own, and goes on with its jobs" 
   var layout = json.decode<Layout>(saved)
   expect layout.confirm_cleared(queued) fails :not_pending
   expect layout.cleanups() == [Cleanup { ..queued, tenant: "acme/orders" }]
+}
+
+test "a reader gets a record that its row had while it read, whatever else is going on" (
+  seed: u32,
+) {
+  set_time_limit(120s)
+  var world = World.new(seed)
+  for _ in 0..10 {
+    var states = List<Table>(), records = List<Record>()
+    for _ in 0..=world.rng.below(80) {
+      world.step()
+      states.push(Table { layout: world.layout, rows: world.rows })
+      records.push(world.records[0])
+    }
+
+    for reader in allowed_readers() {
+      if reader.read(states) is some(record) { expect records.has(record) }
+    }
+  }
+}
+
+test "a layout takes no job or row of another tenant or table, even with the same history" (
+  seed: u32,
+) {
+  set_time_limit(120s)
+  (tenant, table) = each(("acme", "contacts"), ("globex", "orders"))
+  var world = World.new(seed, layout_name("acme", "orders"))
+  var twin = World.new(seed, layout_name(tenant, table))
+  for _ in 0..100 {
+    world.step()
+    twin.step()
+    for move in twin.layout.moves() {
+      expect world.layout.copy_value(edit world.rows[0], move) fails :not_pending
+      expect world.layout.finish_move(move) fails :not_pending
+      expect world.layout.cancel_move(move) fails :not_pending
+    }
+
+    for cleanup in twin.layout.cleanups() {
+      expect world.layout.clear(edit world.rows[0], cleanup) fails :not_pending
+      expect world.layout.confirm_cleared(cleanup) fails :not_pending
+    }
+
+    expect world.layout.to_record(twin.rows[0]) fails :wrong_tenant(_)
+  }
 }
