@@ -13,7 +13,7 @@ const row_count = 3
 const names: List<Text> = ["a", "b", "c", "d"]
 
 // There are few, so that they're fought over and reused.
-const columns: List<Column> = [
+const first_columns: List<Column> = [
   Column { name: "long", kind: :long_text },
   Column { name: "short", kind: :text(1) },
   Column { name: "indexed_text", kind: :text(2), is_indexed: true },
@@ -21,14 +21,34 @@ const columns: List<Column> = [
   Column { name: "indexed_int", kind: :integer, is_indexed: true },
 ]
 
+// What a history can do next, and how often compared with the rest.
+pub table Step      | weight: Size {
+  add               | 2
+  remove            | 1
+  rename            | 1
+  change            | 2
+  change_with_plan  | 4
+  alter_column      | 7
+  improve_all       | 1
+  write             | 11
+  rewrite           | 1
+  advance_move      | 9
+  cancel_move       | 1
+  advance_cleanup   | 11
+  repeat_ended_jobs | 1
+  reload            | 1
+}
+
 // A job, and the rows that it has been run on.
 pub data Progress<Job: Owned> { job: Job, rows_done: Set<Int> = Set() }
 
 pub data World {
   rng: random.Rng,
+  // The steps to draw from, each as many times as its weight.
+  steps: List<Step>,
   layout: Layout,
   // The table as it's been altered.
-  columns: List<Column> = columns,
+  columns: List<Column> = first_columns,
   rows: List<Row>,
   definitions: Map<Text, Definition> = Map(),
   records: List<Record>,
@@ -280,20 +300,21 @@ fn World.repeat_ended_jobs(edit self) {
 }
 
 pub fn World.step(edit self) {
-  match @rng.below(46) {
-    0..=1 => @add()
-    2 => @remove()
-    3 => @rename()
-    4..=5 => @change(Plan {})
-    6 => for job in @layout.improve_all() { @start(job, Plan {}) }
-    7 => @cancel_move()
-    8 => @repeat_ended_jobs()
-    9 => @layout = json.decode<Layout>(json.encode(@layout))
-    10 => @rewrite()
-    11..=21 => @write()
-    22..=30 => @advance_move()
-    31..=34 => @change(@any_plan())
-    else => @advance_cleanup()
+  match @steps[@rng.below(@steps.size)] {
+    :add => @add()
+    :remove => @remove()
+    :rename => @rename()
+    :change => @change(Plan {})
+    :change_with_plan => @change(@any_plan())
+    :alter_column => @alter_column()
+    :improve_all => for job in @layout.improve_all() { @start(job, Plan {}) }
+    :write => @write()
+    :rewrite => @rewrite()
+    :advance_move => @advance_move()
+    :cancel_move => @cancel_move()
+    :advance_cleanup => @advance_cleanup()
+    :repeat_ended_jobs => @repeat_ended_jobs()
+    :reload => @layout = json.decode<Layout>(json.encode(@layout))
   }
 }
 
@@ -314,34 +335,37 @@ fn World.check(self) {
 
   // No place is shared, and no column is held for nothing.
   expect Set.of(taken).size == taken.size
-  for column in columns {
+  for column in @columns {
     expect @layout.is_free(:column(column.name)) == not taken.has(:column(column.name))
   }
 }
 
-pub fn World.new(seed: u32, name: Str = "acme") -> World {
+pub fn World.new(seed: u32, name: Str = "acme", alters_columns: Bool = false) -> World {
+  allowed = Step.all.filter(step => alters_columns or step is not :alter_column)
   World {
     rng: random.new(seed),
-    layout: Layout.new(name, columns),
+    steps: allowed.flat_map(step => List.filled(step.weight, step)),
+    layout: Layout.new(name, first_columns),
     rows: List.filled(row_count, Row { tenant: name }),
     records: List.filled(row_count, Record()),
   }
 }
 
-test "rows agree with plain records throughout any history" (seed: u32) {
-  set_time_limit(120s)
-  var world = World.new(seed)
+fn check_history(take world: World) {
   for _ in 0..600 {
     world.step()
     world.check()
   }
 }
 
+// These are two tests because each test has a budget of its own, and one would try half as many
+// histories.
+test "rows agree with plain records throughout any history" (seed: u32) {
+  set_time_limit(120s)
+  check_history(World.new(seed))
+}
+
 test "rows agree with plain records while their columns are altered" (seed: u32) {
   set_time_limit(120s)
-  var world = World.new(seed)
-  for _ in 0..600 {
-    if world.rng.below(8) == 0 { world.alter_column() } else { world.step() }
-    world.check()
-  }
+  check_history(World.new(seed, alters_columns: true))
 }
