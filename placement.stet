@@ -1,50 +1,70 @@
-// The rules for where a field may be kept, and which of two columns is better for it.
-import json { Json }
-import ./values { Kind }
+// Chooses a field's place from those that are free.
+part of sparecolumns
 
-// One of the table's spare columns.
-pub data Column { name: Text, kind: Kind, is_indexed: Bool = false }
+pub fn Layout.is_free(self, place: Place) -> Bool { not @holders.has(place) }
 
-// What a tenant asks of a field.
-pub data Definition { kind: Kind, is_searchable: Bool = false }
+// Returns the place that a new field would get, or none if it would be refused.
+pub fn Layout.best_place(self, definition: Definition) -> Place? {
+  claim if result is some(place) { @is_free(place) and can_keep(@columns, place, definition) }
+  claim if result is some(:overflow(key)) { key.number == @version + 1 }
+  claim (result is none) == (definition.is_searchable and not @has_column_for(definition))
 
-// Where a field's values are: in the column with this name, or in the overflow map under this key.
-pub type Place = column(Text) | overflow(OverflowKey)
-pub Place is Json
+  // Overflow and refusal are last resorts.
+  claim (result is some(:column(_))) == @has_column_for(definition)
 
-// A key is never used twice, and has nothing to do with its field's name.
-pub data OverflowKey { number: Int }
-
-// As text, so that an overflow map is a plain JSON object.
-pub OverflowKey is Shown, FromText {
-  fn text(self) -> Text { "f{@number}" }
-
-  fn read(text: Str) -> OverflowKey? {
-    OverflowKey { number: try (try text.strip_prefix("f")).to_int() }
-  }
-}
-
-Place is Shown {
-  fn text(self) -> Text {
-    match self {
-      :column(name) => name
-      :overflow(key) => "overflow.{key}"
+  // A column is one that the field may be given, and none of those is narrower.
+  claim if result is some(:column(name)) {
+    @may_give(@columns[name], definition) and every _, rival in @columns {
+      if @may_give(rival, definition) { rival.kind.includes(@columns[name].kind) }
     }
   }
+
+  // Of equal columns, it's the first that was listed.
+  claim if result is some(:column(name)) { @is_first_of_its_kind(@columns[name], definition) }
+
+  if @best_column(definition) is some(column) { return :column(column.name) }
+  if definition.is_searchable { none } else { :overflow(OverflowKey { number: @version + 1 }) }
 }
 
-// Says whether a field would work in this column.
-pub fn Column.can_hold(self, definition: Definition) -> Bool {
-  @kind.includes(definition.kind) and (@is_indexed or not definition.is_searchable)
+// The claims use this in place of `is_available`, so that a slip in that one can't change both.
+pub spec fn Layout.may_give(self, column: Column, definition: Definition) -> Bool {
+  @is_free(:column(column.name))
+    and column.kind.includes(definition.kind)
+    and if definition.is_searchable { column.is_indexed } else { not column.is_indexed }
 }
 
-// Says whether a field may be given this column. Indexed columns are kept for searchable fields,
-// which have nowhere else to go.
-pub fn Column.is_offered_to(self, definition: Definition) -> Bool {
-  @kind.includes(definition.kind) and @is_indexed == definition.is_searchable
+pub spec fn Layout.has_column_for(self, definition: Definition) -> Bool {
+  any _, column in @columns { @may_give(column, definition) }
 }
 
-// Of two columns that would do, the narrower is better, as it leaves room for a longer field.
-pub fn Column.is_narrower_than(self, other: Column) -> Bool {
-  other.kind.includes(@kind) and not @kind.includes(other.kind)
+pub spec fn Layout.is_first_of_its_kind(self, column: Column, definition: Definition) -> Bool {
+  listed = @columns.values()
+  listed.first_where(rival => @may_give(rival, definition) and rival.kind == column.kind) == column
+}
+
+// Returns the narrowest available column, and the first of those if there's a tie.
+fn Layout.best_column(self, definition: Definition) -> Column? {
+  claim if result is some(best) {
+    @columns.get(best.name) == best and @is_available(best, definition)
+  }
+
+  claim if result is some(best) { @is_first_of_its_kind(best, definition) }
+  claim every _, column in @columns {
+    if @is_available(column, definition) {
+      result is some(best) and not column.is_narrower_than(best)
+    }
+  }
+
+  var best: Column? = none
+  for _, column in @columns {
+    if not @is_available(column, definition) { continue }
+    if best is some(rival) and not column.is_narrower_than(rival) { continue }
+    best = column
+  }
+
+  best
+}
+
+fn Layout.is_available(self, column: Column, definition: Definition) -> Bool {
+  column.is_offered_to(definition) and @is_free(:column(column.name))
 }

@@ -1,6 +1,6 @@
 // The part of a table's row that holds custom fields.
 import json { Json }
-import ./placement { Column, OverflowKey, Place }
+import ./places { Column, OverflowKey, Place }
 import ./values { Value }
 
 // A column that's missing from `columns` is NULL.

@@ -7,25 +7,25 @@ pub module
 
 must not panic
 
-part cleanups, improving, moves, previews, records
+part cleanups, improving, moves, placement, previews, records
 
 import json { Json }
-import ./placement
+import ./places
 import ./plans
 import ./problem
 import ./rows
 import ./values
 
-pub type Column = placement.Column
+pub type Column = places.Column
 pub type Conversion = plans.Conversion
-pub type Definition = placement.Definition
+pub type Definition = places.Definition
 pub type Kind = values.Kind
 pub type Length = values.Length
 pub type Misfits = plans.Misfits
 pub type Number = values.Number
 pub type Outcome = plans.Outcome
-pub type OverflowKey = placement.OverflowKey
-pub type Place = placement.Place
+pub type OverflowKey = places.OverflowKey
+pub type Place = places.Place
 pub type Plan = plans.Plan
 pub type Problem = problem.Problem
 pub type Replacement = plans.Replacement
@@ -439,72 +439,4 @@ pub fn Layout.is_taken(self, name: Str) -> Bool {
     })
 
   @fields.has(name) or @aside_names.has(name)
-}
-
-pub fn Layout.is_free(self, place: Place) -> Bool { not @holders.has(place) }
-
-// Returns the place that a new field would get, or none if it would be refused.
-pub fn Layout.best_place(self, definition: Definition) -> Place? {
-  claim if result is some(place) { @is_free(place) and can_keep(@columns, place, definition) }
-  claim if result is some(:overflow(key)) { key.number == @version + 1 }
-  claim (result is none) == (definition.is_searchable and not @has_column_for(definition))
-
-  // Overflow and refusal are last resorts.
-  claim (result is some(:column(_))) == @has_column_for(definition)
-
-  // A column is one that the field may be given, and none of those is narrower.
-  claim if result is some(:column(name)) {
-    @may_give(@columns[name], definition) and every _, rival in @columns {
-      if @may_give(rival, definition) { rival.kind.includes(@columns[name].kind) }
-    }
-  }
-
-  // Of equal columns, it's the first that was listed.
-  claim if result is some(:column(name)) { @is_first_of_its_kind(@columns[name], definition) }
-
-  if @best_column(definition) is some(column) { return :column(column.name) }
-  if definition.is_searchable { none } else { :overflow(OverflowKey { number: @version + 1 }) }
-}
-
-// The claims use this in place of `is_available`, so that a slip in that one can't change both.
-pub spec fn Layout.may_give(self, column: Column, definition: Definition) -> Bool {
-  @is_free(:column(column.name))
-    and column.kind.includes(definition.kind)
-    and if definition.is_searchable { column.is_indexed } else { not column.is_indexed }
-}
-
-pub spec fn Layout.has_column_for(self, definition: Definition) -> Bool {
-  any _, column in @columns { @may_give(column, definition) }
-}
-
-pub spec fn Layout.is_first_of_its_kind(self, column: Column, definition: Definition) -> Bool {
-  listed = @columns.values()
-  listed.first_where(rival => @may_give(rival, definition) and rival.kind == column.kind) == column
-}
-
-// Returns the narrowest available column, and the first of those if there's a tie.
-fn Layout.best_column(self, definition: Definition) -> Column? {
-  claim if result is some(best) {
-    @columns.get(best.name) == best and @is_available(best, definition)
-  }
-
-  claim if result is some(best) { @is_first_of_its_kind(best, definition) }
-  claim every _, column in @columns {
-    if @is_available(column, definition) {
-      result is some(best) and not column.is_narrower_than(best)
-    }
-  }
-
-  var best: Column? = none
-  for _, column in @columns {
-    if not @is_available(column, definition) { continue }
-    if best is some(rival) and not column.is_narrower_than(rival) { continue }
-    best = column
-  }
-
-  best
-}
-
-fn Layout.is_available(self, column: Column, definition: Definition) -> Bool {
-  column.is_offered_to(definition) and @is_free(:column(column.name))
 }
