@@ -119,12 +119,6 @@ pub spec fn Layout.has_no_better_place(self, place: Place, kind: Kind) -> Bool {
   }
 }
 
-fn Layout.resting_field(self, name: Str) -> Field fails Problem {
-  field = @field(name)
-  if field.target is not none { fail Problem.moving(name) }
-  field
-}
-
 fn Layout.start_move(edit self, name: Str, definition: Definition, place: Place) -> Move
     fails Problem {
   proved require @fields.get(name) is some(field) and field.target is none
@@ -207,57 +201,6 @@ pub fn Layout.copy_value(self, edit row: Row, move: Move) fails Problem {
   check_row(row, @tenant, @columns)
   if not @is_running(move) { fail Problem.not_pending }
   @fields[move.field].carry(edit row, move.field, row.at(move.from))
-}
-
-// Writes what a value becomes to where the field is going, if it's moving.
-fn Field.carry(self, edit row: Row, name: Str, value: Value?) fails Problem {
-  claim succeeds == @can_carry(value)
-  claim if fails { identical(row, old row) }
-  claim if succeeds and (@target is some(target) and target.aside?.place != target.place) {
-    @is_carried(row, value)
-  }
-
-  claim row.tenant == old row.tenant
-  claim every place: Place {
-    (@target is some(target) and target.occupies(place)) or row.at(place) == (old row).at(place)
-  }
-
-  target = @target else return
-  outcome = @outcome(value, target.definition.kind)
-  if outcome is :misfit(_) and @stops_at_misfits() { fail Problem.cannot_convert(name) }
-  row.put(target.place, outcome.new_value())
-
-  // A value that fits has to empty this place, which may have an earlier misfit in it.
-  if target.aside is some(aside) {
-    row.put(aside.place, if outcome is :misfit(_) { value } else { none })
-  }
-}
-
-// Returns what a value becomes in a new kind, by the field's plan if it has one.
-internal fn Field.outcome(self, value: Value?, kind: Kind) -> Outcome {
-  claim if @conversion is none {
-    result.new_value() == value?.convert(kind)
-      and (result is :misfit(_)) == (value is not none and result.new_value() is none)
-  }
-
-  if @conversion is some(conversion) { return conversion.outcome(value, kind) }
-  plans.no_plan.outcome(value, kind)
-}
-
-internal fn Field.stops_at_misfits(self) -> Bool { @conversion?.stops_at_misfits else true }
-
-pub spec fn Field.can_carry(self, value: Value?) -> Bool {
-  target = @target else return true
-  @outcome(value, target.definition.kind) is not :misfit(_) or not @stops_at_misfits()
-}
-
-// Says whether the field's move has done its work on a row that has this value.
-pub spec fn Field.is_carried(self, row: Row, value: Value?) -> Bool {
-  target = @target else return true
-  outcome = @outcome(value, target.definition.kind)
-  misfit = if outcome is :misfit(_) { value } else { none }
-  row.at(target.place) == outcome.new_value()
-    and if target.aside is some(aside) { row.at(aside.place) == misfit } else { true }
 }
 
 // Takes the caller's word that all of the tenant's rows have been copied, and switches the field to

@@ -7,7 +7,7 @@ pub module
 
 must not panic
 
-part cleanups, improving, moves, placement, previews, records
+part cleanups, columns, fields, improving, moves, naming, placement, previews, records
 
 import json { Json }
 import ./places
@@ -31,60 +31,6 @@ pub type Problem = problem.Problem
 pub type Replacement = plans.Replacement
 pub type Row = rows.Row
 pub type Value = values.Value
-
-// A live field, and the place that it's read and searched in. It has a target while it's moving,
-// and a conversion too if that move has a plan. A plan can be long, so it's left out of the target,
-// which each job carries and each row's copy compares.
-pub data Field {
-  definition: Definition,
-  place: Place,
-  target: Target? = none,
-  conversion: Frozen<Conversion>? = none,
-}
-
-// What a field will be when its move is finished. `since` is the version that started the move,
-// which tells it from a later move to the same column.
-pub data Target { definition: Definition, place: Place, since: Int, aside: Aside? = none }
-
-// The field that a move's misfits will be in once it's finished. Until then, the moving field holds
-// its place.
-pub data Aside { name: Text, place: Place }
-
-pub spec fn Field.occupies(self, place: Place) -> Bool {
-  @place == place or (@target is some(target) and target.occupies(place))
-}
-
-pub spec fn Target.occupies(self, place: Place) -> Bool {
-  @place == place or (@aside is some(aside) and aside.place == place)
-}
-
-fn Field.aside_definition(self) -> Definition { Definition { kind: @definition.kind } }
-
-// Says whether a column could still hold all that this field keeps in it, or is moving to it.
-fn Field.allows(self, column: Column) -> Bool {
-  place = Place.column(column.name)
-  if @place == place and not column.can_hold(@definition) { return false }
-  target = @target else return true
-  if target.place == place { return column.can_hold(target.definition) }
-  target.aside?.place != place or column.can_hold(@aside_definition())
-}
-
-// The claims use this in place of `allows`, so that a slip in that one can't change both.
-pub spec fn Field.could_live_with(self, column: Column) -> Bool {
-  if @place == :column(column.name) and not suffices(column, @definition) { return false }
-  target = @target else return true
-  if target.place == :column(column.name) and not suffices(column, target.definition) {
-    return false
-  }
-
-  aside = target.aside else return true
-  aside.place != :column(column.name) or column.kind.includes(@definition.kind)
-}
-
-pub spec fn suffices(column: Column, definition: Definition) -> Bool {
-  column.kind.includes(definition.kind)
-    and if definition.is_searchable { column.is_indexed } else { true }
-}
 
 // Why a place isn't free: the named field uses it, or it has waited for a cleanup since a version.
 type Holder = field(Text) | cleanup(Int)
@@ -296,147 +242,4 @@ pub fn Layout.new(tenant: Str, columns: [Column]) -> Layout fails Problem {
 fn Layout.advance_version(edit self) fails Problem {
   if @version == last_version { fail Problem.out_of_versions }
   @version += 1
-}
-
-// Offers one more column, after the table has grown. The tenant's rows must have nothing in it.
-pub fn Layout.add_column(edit self, column: Column) fails Problem {
-  claim fails
-    == (old @version == last_version
-      or any name, _ in old @columns { name.lower_ascii() == column.name.lower_ascii() })
-  claim if succeeds { @columns.get(column.name) == column } else { identical(self, old self) }
-  claim if succeeds { @columns.values() == (old @columns).values() + [column] }
-  claim every other: Text {
-    other == column.name or @columns.get(other) == (old @columns).get(other)
-  }
-
-  claim identical(self, Layout { ..old self, version: @version, columns: @columns })
-
-  if @columns.any((name, _) => name.equals_no_case_ascii(column.name)) {
-    fail Problem.duplicate_column(column.name)
-  }
-
-  @advance_version()
-  @columns[column.name] = column
-}
-
-// Describes an offered column anew, when the table's own is altered. No field changes, so it's
-// refused if one would be left with a column that can't keep it.
-pub fn Layout.alter_column(edit self, column: Column) fails Problem {
-  spec is_repeat = (old @columns).get(column.name) == column
-  claim succeeds
-    == (is_repeat
-      or ((old @columns).has(column.name)
-        and old @version < last_version
-        and every _, field in @fields { field.could_live_with(column) }))
-  claim (fails :unknown_column(_)) == not (old @columns).has(column.name)
-  claim if fails or is_repeat { identical(self, old self) } else { @version > old @version }
-
-  // The column keeps its position, and nothing else changes: no field, no job and no free place.
-  claim if succeeds {
-    @columns.values()
-      == (old @columns).values().map(was => if was.name == column.name { column } else { was })
-  }
-
-  claim identical(self, Layout { ..old self, version: @version, columns: @columns })
-
-  current = @columns.get(column.name) else fail Problem.unknown_column(column.name)
-  if column == current { return }
-  if @holders.get(:column(column.name)) is some(:field(name)) and not @fields[name].allows(column) {
-    fail Problem.column_needed_by(name)
-  }
-
-  @advance_version()
-  @columns[column.name] = column
-}
-
-// Adds a field, and returns the place that it was given.
-pub fn Layout.add(edit self, name: Str, definition: Definition) -> Place fails Problem {
-  claim fails
-    == ((old self).is_taken(name)
-      or (old self).best_place(definition) is none
-      or old @version == last_version)
-  claim if succeeds { (old self).best_place(definition) == result }
-  claim if fails { identical(self, old self) }
-  claim if succeeds {
-    (old self).is_free(result) and @fields.get(name) == Field { definition, place: result }
-  }
-
-  claim if succeeds { @fields.keys() == (old @fields).keys() + [name] }
-  claim every other: Text {
-    other == name or @fields.get(other) == (old @fields).get(other)
-  }
-
-  if @is_taken(name) { fail Problem.duplicate_field(name) }
-  place = @best_place(definition) else fail Problem.no_indexed_column(name)
-  @advance_version()
-  @holders[place] = :field(name)
-  @fields[name] = Field { definition, place }
-  place
-}
-
-// Gives a field another name. No row has to change.
-pub fn Layout.rename(edit self, name: Str, new_name: Str) fails Problem {
-  claim succeeds
-    == ((old @fields).get(name) is some(field)
-      and field.target is none
-      and (new_name == name or (not (old self).is_taken(new_name) and old @version < last_version)))
-  claim if fails { identical(self, old self) }
-  claim if succeeds {
-    every other: Text {
-      @fields.get(other)
-        == if other == new_name {
-          (old @fields).get(name)
-        } else if other == name {
-          none
-        } else {
-          (old @fields).get(other)
-        }
-    }
-  }
-
-  claim if succeeds {
-    @fields.keys() == (old @fields).keys().map(key => if key == name { new_name } else { key })
-  }
-
-  place = @resting_field(name).place
-  if new_name == name { return }
-  if @is_taken(new_name) { fail Problem.duplicate_field(new_name) }
-  @advance_version()
-  @holders[place] = :field(new_name)
-  @fields = with_key_renamed(@fields, name, new_name)
-}
-
-// Keeps the field's position among the others.
-fn with_key_renamed(fields: Map<Text, Field>, name: Str, new_name: Str) -> Map<Text, Field> {
-  proved require name != new_name and not fields.has(new_name)
-  claim result.get(new_name) == fields.get(name) and not result.has(name)
-  claim every other: Text {
-    other == name or other == new_name or result.get(other) == fields.get(other)
-  }
-
-  claim result.keys() == fields.keys().map(key => if key == name { new_name } else { key })
-
-  var renamed = Map<Text, Field>()
-  for key, field in fields {
-    invariant renamed.get(new_name) == if _rest.has(name) { none } else { fields.get(name) }
-
-    if key == name { renamed[new_name] = field } else { renamed[key] = field }
-  }
-
-  renamed
-}
-
-pub fn Layout.field(self, name: Str) -> Field fails Problem {
-  @fields.get(name) else fail Problem.unknown_field(name)
-}
-
-// Says whether a field has this name, or will have when a move is finished.
-pub fn Layout.is_taken(self, name: Str) -> Bool {
-  // The other claims rely on this function.
-  claim result
-    == (@fields.has(name) or any _, field in @fields {
-      field.target is some(target) and target.aside is some(aside) and aside.name == name
-    })
-
-  @fields.has(name) or @aside_names.has(name)
 }
