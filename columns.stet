@@ -30,7 +30,7 @@ pub fn Layout.alter_column(edit self, column: Column) fails Problem {
     == (is_repeat
       or ((old @columns).has(column.name)
         and old @version < last_version
-        and every _, field in @fields { field.could_live_with(column) }))
+        and every _, field in @fields { field.spec_fits_altered_column(column) }))
   claim (fails :unknown_column(_)) == not (old @columns).has(column.name)
   claim if fails or is_repeat { identical(self, old self) } else { @version > old @version }
 
@@ -44,7 +44,8 @@ pub fn Layout.alter_column(edit self, column: Column) fails Problem {
 
   current = @columns.get(column.name) else fail Problem.unknown_column(column.name)
   if column == current { return }
-  if @holders.get(:column(column.name)) is some(:field(name)) and not @fields[name].allows(column) {
+  if @holders.get(:column(column.name)) is some(:field(name))
+      and not @fields[name].fits_altered_column(column) {
     fail Problem.column_needed_by(name)
   }
 

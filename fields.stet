@@ -29,8 +29,9 @@ pub spec fn Target.occupies(self, place: Place) -> Bool {
 
 fn Field.aside_definition(self) -> Definition { Definition { kind: @definition.kind } }
 
-// Says whether a column could still hold all that this field keeps in it, or is moving to it.
-fn Field.allows(self, column: Column) -> Bool {
+// Says whether a column, as newly described, could still hold all that this field keeps in it or is
+// moving to it.
+fn Field.fits_altered_column(self, column: Column) -> Bool {
   place = Place.column(column.name)
   if @place == place and not column.can_hold(@definition) { return false }
   target = @target else return true
@@ -38,21 +39,16 @@ fn Field.allows(self, column: Column) -> Bool {
   target.aside?.place != place or column.can_hold(@aside_definition())
 }
 
-// The claims use this in place of `allows`, so that a slip in that one can't change both.
-pub spec fn Field.could_live_with(self, column: Column) -> Bool {
-  if @place == :column(column.name) and not suffices(column, @definition) { return false }
+// The claims use this in place of `fits_altered_column`, so that one slip can't change both.
+pub spec fn Field.spec_fits_altered_column(self, column: Column) -> Bool {
+  if @place == :column(column.name) and not column.spec_can_hold(@definition) { return false }
   target = @target else return true
-  if target.place == :column(column.name) and not suffices(column, target.definition) {
+  if target.place == :column(column.name) and not column.spec_can_hold(target.definition) {
     return false
   }
 
   aside = target.aside else return true
   aside.place != :column(column.name) or column.kind.includes(@definition.kind)
-}
-
-pub spec fn suffices(column: Column, definition: Definition) -> Bool {
-  column.kind.includes(definition.kind)
-    and if definition.is_searchable { column.is_indexed } else { true }
 }
 
 // Writes what a value becomes to where the field is going, if it's moving.

@@ -125,7 +125,7 @@ pub spec fn Layout.could_do_better(self, field: Field) -> Bool {
   current = @columns.get(name) else return false
   if current.is_indexed and not field.definition.is_searchable { return true }
   any _, column in @columns {
-    @may_give(column, field.definition) and not column.kind.includes(current.kind)
+    @spec_is_free_and_eligible(column, field.definition) and not column.kind.includes(current.kind)
   }
 }
 
@@ -141,12 +141,12 @@ proof fn taking_columns_helps_no_field(before: Layout, after: Layout) {
 }
 
 fn Layout.is_better(self, place: Place, field: Field) -> Bool {
-  proved require can_keep(@columns, place, field.definition)
-  proved require can_keep(@columns, field.place, field.definition)
+  proved require place.can_hold(field.definition, @columns)
+  proved require field.place.can_hold(field.definition, @columns)
 
   :column(current) = field.place else return place is :column(_)
 
   // A field that's no longer searchable gives up its indexed column, even for overflow.
-  if not @columns[current].is_offered_to(field.definition) { return true }
+  if not @columns[current].is_eligible_for(field.definition) { return true }
   place is :column(name) and @columns[name].is_narrower_than(@columns[current])
 }

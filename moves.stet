@@ -66,7 +66,7 @@ pub fn Layout.change(edit self, name: Str, definition: Definition, plan: Plan = 
   kind = field.definition.kind
   is_wider = definition.kind.includes(kind)
   can_stay =
-    (is_wider or kind.includes(definition.kind)) and can_keep(@columns, field.place, definition)
+    (is_wider or kind.includes(definition.kind)) and field.place.can_hold(definition, @columns)
   if can_stay and is_wider {
     @advance_version()
     @fields[name].definition = definition
@@ -115,14 +115,14 @@ pub spec fn Layout.has_no_better_place(self, place: Place, kind: Kind) -> Bool {
   :column(name) = place else return not @has_column_for(Definition { kind })
   column = @columns.get(name) else return false
   not column.is_indexed and every _, rival in @columns {
-    if @may_give(rival, Definition { kind }) { rival.kind.includes(column.kind) }
+    if @spec_is_free_and_eligible(rival, Definition { kind }) { rival.kind.includes(column.kind) }
   }
 }
 
 fn Layout.start_move(edit self, name: Str, definition: Definition, place: Place) -> Move
     fails Problem {
   proved require @fields.get(name) is some(field) and field.target is none
-  proved require can_keep(@columns, place, definition)
+  proved require place.can_hold(definition, @columns)
   proved require if place is :overflow(key) { key.number <= @version + 1 }
   proved require @is_free(place)
     or (place == @fields[name].place and @fields[name].definition.kind.includes(definition.kind))

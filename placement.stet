@@ -5,7 +5,7 @@ pub fn Layout.is_free(self, place: Place) -> Bool { not @holders.has(place) }
 
 // Returns the place that a new field would get, or none if it would be refused.
 pub fn Layout.best_place(self, definition: Definition) -> Place? {
-  claim if result is some(place) { @is_free(place) and can_keep(@columns, place, definition) }
+  claim if result is some(place) { @is_free(place) and place.can_hold(definition, @columns) }
   claim if result is some(:overflow(key)) { key.number == @version + 1 }
   claim (result is none) == (definition.is_searchable and not @has_column_for(definition))
 
@@ -14,8 +14,8 @@ pub fn Layout.best_place(self, definition: Definition) -> Place? {
 
   // A column is one that the field may be given, and none of those is narrower.
   claim if result is some(:column(name)) {
-    @may_give(@columns[name], definition) and every _, rival in @columns {
-      if @may_give(rival, definition) { rival.kind.includes(@columns[name].kind) }
+    @spec_is_free_and_eligible(@columns[name], definition) and every _, rival in @columns {
+      if @spec_is_free_and_eligible(rival, definition) { rival.kind.includes(@columns[name].kind) }
     }
   }
 
@@ -26,45 +26,47 @@ pub fn Layout.best_place(self, definition: Definition) -> Place? {
   if definition.is_searchable { none } else { :overflow(OverflowKey { number: @version + 1 }) }
 }
 
-// The claims use this in place of `is_available`, so that a slip in that one can't change both.
-pub spec fn Layout.may_give(self, column: Column, definition: Definition) -> Bool {
+fn Layout.is_free_and_eligible(self, column: Column, definition: Definition) -> Bool {
+  column.is_eligible_for(definition) and @is_free(:column(column.name))
+}
+
+// The claims use this in place of `is_free_and_eligible`, so that one slip can't change both.
+pub spec fn Layout.spec_is_free_and_eligible(self, column: Column, definition: Definition) -> Bool {
   @is_free(:column(column.name))
     and column.kind.includes(definition.kind)
     and if definition.is_searchable { column.is_indexed } else { not column.is_indexed }
 }
 
 pub spec fn Layout.has_column_for(self, definition: Definition) -> Bool {
-  any _, column in @columns { @may_give(column, definition) }
+  any _, column in @columns { @spec_is_free_and_eligible(column, definition) }
 }
 
 pub spec fn Layout.is_first_of_its_kind(self, column: Column, definition: Definition) -> Bool {
   listed = @columns.values()
-  listed.first_where(rival => @may_give(rival, definition) and rival.kind == column.kind) == column
+  listed.first_where(
+    rival => @spec_is_free_and_eligible(rival, definition) and rival.kind == column.kind
+  ) == column
 }
 
-// Returns the narrowest available column, and the first of those if there's a tie.
+// Returns the narrowest free and eligible column, and the first of those if there's a tie.
 fn Layout.best_column(self, definition: Definition) -> Column? {
   claim if result is some(best) {
-    @columns.get(best.name) == best and @is_available(best, definition)
+    @columns.get(best.name) == best and @is_free_and_eligible(best, definition)
   }
 
   claim if result is some(best) { @is_first_of_its_kind(best, definition) }
   claim every _, column in @columns {
-    if @is_available(column, definition) {
+    if @is_free_and_eligible(column, definition) {
       result is some(best) and not column.is_narrower_than(best)
     }
   }
 
   var best: Column? = none
   for _, column in @columns {
-    if not @is_available(column, definition) { continue }
+    if not @is_free_and_eligible(column, definition) { continue }
     if best is some(rival) and not column.is_narrower_than(rival) { continue }
     best = column
   }
 
   best
-}
-
-fn Layout.is_available(self, column: Column, definition: Definition) -> Bool {
-  column.is_offered_to(definition) and @is_free(:column(column.name))
 }

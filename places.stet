@@ -33,14 +33,27 @@ Place is Shown {
   }
 }
 
-// Says whether a field would work in this column.
+// Says whether a field would work in this column, whether or not it would be given it.
 pub fn Column.can_hold(self, definition: Definition) -> Bool {
   @kind.includes(definition.kind) and (@is_indexed or not definition.is_searchable)
 }
 
-// Says whether a field may be given this column. Indexed columns are kept for searchable fields,
-// which have nowhere else to go.
-pub fn Column.is_offered_to(self, definition: Definition) -> Bool {
+// The claims use this in place of `can_hold`, so that one slip can't change both.
+pub spec fn Column.spec_can_hold(self, definition: Definition) -> Bool {
+  @kind.includes(definition.kind) and if definition.is_searchable { @is_indexed } else { true }
+}
+
+// Asks the same of any place, in a table with these columns.
+pub fn Place.can_hold(self, definition: Definition, columns: Map<Text, Column>) -> Bool {
+  match self {
+    :column(name) => columns.get(name) is some(column) and column.can_hold(definition)
+    :overflow(_) => not definition.is_searchable
+  }
+}
+
+// Says whether a field may be given this column if it's free. That asks more than `can_hold`, since
+// indexed columns are kept for searchable fields, which have nowhere else to go.
+pub fn Column.is_eligible_for(self, definition: Definition) -> Bool {
   @kind.includes(definition.kind) and @is_indexed == definition.is_searchable
 }
 

@@ -60,13 +60,13 @@ pub type Layout {
   // A place has only one holder, so no two fields share one.
   claim every name, field in @fields { @holders.get(field.place) == :field(name) }
 
-  claim every _, field in @fields { can_keep(@columns, field.place, field.definition) }
+  claim every _, field in @fields { field.place.can_hold(field.definition, @columns) }
 
   // The same goes for a target. It can be the field's own place only if no value has to change.
   claim every name, field in @fields {
     if field.target is some(target) {
       @holders.get(target.place) == :field(name)
-        and can_keep(@columns, target.place, target.definition)
+        and target.place.can_hold(target.definition, @columns)
         and (target.place != field.place or field.definition.kind.includes(target.definition.kind))
     }
   }
@@ -87,7 +87,7 @@ pub type Layout {
       @holders.get(aside.place) == :field(name)
         and aside.place != field.place
         and aside.place != target.place
-        and can_keep(@columns, aside.place, field.aside_definition())
+        and aside.place.can_hold(field.aside_definition(), @columns)
         and @aside_names.get(aside.name) == name
         and not field.stops_at_misfits()
     }
@@ -197,13 +197,6 @@ fn has_distinct_names(columns: Map<Text, Column>) -> Bool {
   }
 
   true
-}
-
-fn can_keep(columns: Map<Text, Column>, place: Place, definition: Definition) -> Bool {
-  match place {
-    :column(name) => columns.get(name) is some(column) and column.can_hold(definition)
-    :overflow(_) => not definition.is_searchable
-  }
 }
 
 // Starts a layout with no fields, for one tenant in one table. `tenant` has to be a name that no
