@@ -119,45 +119,64 @@ pub spec fn Layout.has_no_better_place(self, place: Place, kind: Kind) -> Bool {
   }
 }
 
-fn Layout.start_move(edit self, name: Str, definition: Definition, place: Place) -> Move
-    fails Problem {
-  proved require @fields.get(name) is some(field) and field.target is none
-  proved require place.can_hold(definition, @columns)
-  proved require if place is :overflow(key) { key.number <= @version + 1 }
-  proved require @is_free(place)
-    or (place == @fields[name].place and @fields[name].definition.kind.includes(definition.kind))
-
-  @advance_version()
-  target = Target { definition, place, since: @version }
-  @holders[place] = :field(name)
-  @fields[name].target = target
-  Move { tenant: @tenant, field: name, from: @fields[name].place, to: target }
-}
-
+// Checks a plan, and chooses the places that it needs.
 fn Layout.start_planned_move(edit self, name: Str, definition: Definition, plan: Plan) -> Move
     fails Problem {
   proved require @fields.get(name) is some(field) and field.target is none
 
   conversion = plan.check(@fields[name].definition.kind, definition.kind)
   place = @best_place(definition) else fail Problem.no_indexed_column(name)
+  var aside: Aside? = none
   if plan.misfits is :set_aside(aside_name) {
     if @is_taken(aside_name) { fail Problem.duplicate_field(aside_name) }
-
-    // Each of the two places takes a version, which is its key if it's in overflow.
-    if @version >= last_version - 1 { fail Problem.out_of_versions }
+    aside = Aside { name: aside_name, place: @best_aside_place(@fields[name], place) }
   }
 
-  var move = @start_move(name, definition, place)
-  @fields[name].conversion = Frozen.of(conversion)
-  :set_aside(aside_name) = plan.misfits else return move
+  @start_move(name, definition, place, Frozen.of(conversion), aside)
+}
 
-  aside_place = @best_place(@fields[name].aside_definition()) else never
-  @advance_version()
-  move.to.aside = Aside { name: aside_name, place: aside_place }
-  @holders[aside_place] = :field(name)
-  @aside_names[aside_name] = name
-  @fields[name].target = move.to
-  move
+// Every move starts here, with all that it will hold until it ends.
+fn Layout.start_move(
+  edit self,
+  name: Str,
+  definition: Definition,
+  place: Place,
+  take conversion: Frozen<Conversion>? = none,
+  take aside: Aside? = none,
+) -> Move fails Problem {
+  proved require @fields.get(name) is some(field) and field.target is none
+  proved require place.can_hold(definition, @columns)
+  proved require if place is :overflow(key) { key.number <= @version + 1 }
+  proved require @is_free(place)
+    or (place == @fields[name].place and @fields[name].definition.kind.includes(definition.kind))
+  proved require if conversion is some(steps) {
+    @is_free(place) and steps.replacements_fit(definition.kind)
+  }
+
+  proved require if aside is some(kept) {
+    conversion is some(steps)
+      and not steps.stops_at_misfits
+      and not @is_taken(kept.name)
+      and @is_free(kept.place)
+      and kept.place != place
+      and kept.place.can_hold(@fields[name].aside_definition(), @columns)
+      and if kept.place is :overflow(key) { key.number <= @version + 2 } else { true }
+  }
+
+  // Each place takes a version, which is its key if it's in overflow.
+  since = @version + 1
+  @advance_version(if aside is none { 1 } else { 2 })
+  @holders[place] = :field(name)
+  if aside is some(kept) {
+    @holders[kept.place] = :field(name)
+    @aside_names[kept.name] = name
+  }
+
+  target = Target { definition, place, since, aside }
+  edit field = @fields[name]
+  field.target = target
+  field.conversion = conversion
+  Move { tenant: @tenant, field: name, from: field.place, to: target }
 }
 
 // Lists the moves that haven't ended, so that they can be resumed after a restart.

@@ -20,10 +20,17 @@ pub fn Layout.best_place(self, definition: Definition) -> Place? {
   }
 
   // Of equal columns, it's the first that was listed.
-  claim if result is some(:column(name)) { @is_first_of_its_kind(@columns[name], definition) }
+  claim if result is some(:column(name)) { @is_first_of_its_kind(@columns[name], definition, none) }
 
   if @best_column(definition) is some(column) { return :column(column.name) }
   if definition.is_searchable { none } else { :overflow(OverflowKey { number: @version + 1 }) }
+}
+
+// Returns the place for a field's misfits, which is where a new field would go once the move had
+// taken `target` and the next version. Misfits aren't searchable, so there always is one.
+fn Layout.best_aside_place(self, field: Field, target: Place) -> Place {
+  if @best_column(field.aside_definition(), target) is some(column) { return :column(column.name) }
+  :overflow(OverflowKey { number: @version + 2 })
 }
 
 fn Layout.is_free_and_eligible(self, column: Column, definition: Definition) -> Bool {
@@ -41,22 +48,30 @@ pub spec fn Layout.has_column_for(self, definition: Definition) -> Bool {
   any _, column in @columns { @spec_is_free_and_eligible(column, definition) }
 }
 
-pub spec fn Layout.is_first_of_its_kind(self, column: Column, definition: Definition) -> Bool {
-  listed = @columns.values()
-  listed.first_where(
-    rival => @spec_is_free_and_eligible(rival, definition) and rival.kind == column.kind
-  ) == column
+pub spec fn Layout.is_first_of_its_kind(
+  self,
+  column: Column,
+  definition: Definition,
+  taken: Place?,
+) -> Bool {
+  @columns.values().first_where(rival => {
+    @spec_is_free_and_eligible(rival, definition)
+      and taken != :column(rival.name)
+      and rival.kind == column.kind
+  }) == column
 }
 
-// Returns the narrowest free and eligible column, and the first of those if there's a tie.
-fn Layout.best_column(self, definition: Definition) -> Column? {
+// Returns the narrowest free and eligible column but `taken`, and the first of those if they tie.
+fn Layout.best_column(self, definition: Definition, taken: Place? = none) -> Column? {
   claim if result is some(best) {
-    @columns.get(best.name) == best and @is_free_and_eligible(best, definition)
+    @columns.get(best.name) == best
+      and @is_free_and_eligible(best, definition)
+      and taken != :column(best.name)
   }
 
-  claim if result is some(best) { @is_first_of_its_kind(best, definition) }
+  claim if result is some(best) { @is_first_of_its_kind(best, definition, taken) }
   claim every _, column in @columns {
-    if @is_free_and_eligible(column, definition) {
+    if @is_free_and_eligible(column, definition) and taken != :column(column.name) {
       result is some(best) and not column.is_narrower_than(best)
     }
   }
@@ -65,6 +80,7 @@ fn Layout.best_column(self, definition: Definition) -> Column? {
   for _, column in @columns {
     if not @is_free_and_eligible(column, definition) { continue }
     if best is some(rival) and not column.is_narrower_than(rival) { continue }
+    if taken is some(:column(name)) and name == column.name { continue }
     best = column
   }
 

@@ -232,7 +232,7 @@ pub fn Layout.new(tenant: Str, columns: [Column]) -> Layout fails Problem {
 }
 
 // Each change starts with this, so that nothing has been edited if it's refused.
-fn Layout.advance_version(edit self) fails Problem {
-  if @version == last_version { fail Problem.out_of_versions }
-  @version += 1
+fn Layout.advance_version(edit self, count: Size = 1) fails Problem {
+  if count > last_version - @version { fail Problem.out_of_versions }
+  @version += count
 }
