@@ -31,19 +31,11 @@ pub fn Layout.remove(edit self, name: Str) -> List<Cleanup> fails Problem {
     }
   }
 
-  field = @field(name)
+  place = @field(name).place
   @advance_version()
+  var cleanups = @abandon_move(name)
   @fields.retain((other, _) => other != name)
-  var cleanups: List<Cleanup> = [release(edit @holders, @tenant, field.place, @version)]
-  if field.target is some(target) and target.place != field.place {
-    cleanups.push(release(edit @holders, @tenant, target.place, @version))
-  }
-
-  if field.target is some(target) and target.aside is some(aside) {
-    @aside_names.swap_remove(aside.name)
-    cleanups.push(release(edit @holders, @tenant, aside.place, @version))
-  }
-
+  cleanups.insert(0, release(edit @holders, @tenant, place, @version))
   cleanups
 }
 

@@ -286,11 +286,19 @@ pub fn Layout.cancel_move(edit self, move: Move) -> List<Cleanup> fails Problem 
 
   if not @is_running(move) { fail Problem.not_pending }
   @advance_version()
-  @fields[move.field].target = none
-  @fields[move.field].conversion = none
-  if move.from == move.to.place { return [] }
-  var cleanups: List<Cleanup> = [release(edit @holders, @tenant, move.to.place, @version)]
-  if move.to.aside is some(aside) {
+  @abandon_move(move.field)
+}
+
+// Ends a field's move, if it has one, and releases the places and the name that only the move held.
+fn Layout.abandon_move(edit self, name: Str) -> List<Cleanup> {
+  proved require @fields.has(name)
+
+  edit field = @fields[name]
+  target = field.target.take() else return []
+  field.conversion = none
+  if target.place == field.place { return [] }
+  var cleanups: List<Cleanup> = [release(edit @holders, @tenant, target.place, @version)]
+  if target.aside is some(aside) {
     @aside_names.swap_remove(aside.name)
     cleanups.push(release(edit @holders, @tenant, aside.place, @version))
   }
