@@ -82,11 +82,15 @@ internal fn Field.outcome(self, value: Value?, kind: Kind) -> Outcome {
       and (result is :misfit(_)) == (value is not none and result.new_value() is none)
   }
 
-  if @conversion is some(conversion) { return conversion.outcome(value, kind) }
-  plans.no_plan.outcome(value, kind)
+  @steps().outcome(value, kind)
 }
 
-internal fn Field.stops_at_misfits(self) -> Bool { @conversion?.stops_at_misfits else true }
+internal fn Field.stops_at_misfits(self) -> Bool { @steps().stops_at_misfits }
+
+// Returns the steps that the field's values go through, whether or not it has a plan.
+fn Field.steps(self) -> read Conversion {
+  if @conversion is some(conversion) { conversion } else { plans.no_plan }
+}
 
 pub spec fn Field.can_carry(self, value: Value?) -> Bool {
   target = @target else return true

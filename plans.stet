@@ -43,6 +43,7 @@ pub data Conversion {
 
 pub Conversion is Json
 
+// What a move without a plan does: it converts each value, and stops at a misfit.
 pub const no_plan = Conversion {}
 
 // Checks a plan for a change between these kinds.
