@@ -62,7 +62,7 @@ pub spec fn Layout.is_first_of_its_kind(
 }
 
 // Returns the narrowest free and eligible column but `taken`, and the first of those if they tie.
-fn Layout.best_column(self, definition: Definition, taken: Place? = none) -> Column? {
+fn Layout.best_column(self, definition: Definition, taken: Place? = none) -> read Column? {
   claim if result is some(best) {
     @columns.get(best.name) == best
       and @is_free_and_eligible(best, definition)
@@ -76,7 +76,7 @@ fn Layout.best_column(self, definition: Definition, taken: Place? = none) -> Col
     }
   }
 
-  var best: Column? = none
+  var best: read Column? = none
   for _, column in @columns {
     if not @is_free_and_eligible(column, definition) { continue }
     if best is some(rival) and not column.is_narrower_than(rival) { continue }
