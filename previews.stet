@@ -1,6 +1,7 @@
 // Tells what a change would do to a tenant's rows, before anything is changed.
 part of sparecolumns
 
+// The claims write out the number that README.md promises, so that a slip here can't change both.
 pub const max_listed_misfits = 1_000
 
 // How many rows had each outcome. A value that stays as it is counts as converted.
@@ -10,10 +11,13 @@ pub data Counts { empty: Int = 0, converted: Int = 0, replaced: Int = 0, misfits
 pub data Misfit { value: Value, count: Int }
 
 pub type Preview {
+  // The layout's name and columns, which each row is checked against.
   tenant: Text,
   columns: Map<Text, Column>,
   // The field as the change would leave it until its move was finished.
   field: Field,
+  // The new kind. `field` has it in its target, or in its definition if the change needs no move.
+  // Keeping it here spares `add` and its claims from telling those apart.
   kind: Kind,
   pub readonly rows: Int = 0,
   pub readonly counts: Counts = Counts {},
@@ -53,7 +57,7 @@ pub fn Layout.preview(self, name: Str, definition: Definition, plan: Plan = Plan
 
 // Counts one more row, and returns what the change would make of it.
 pub fn Preview.add(edit self, row: Row) -> Outcome fails Problem {
-  claim fails == (row.tenant != @tenant or row.misspells(@columns) or old @rows == Int.max_value())
+  claim fails == (not spec_check_row(row, @tenant, @columns) or old @rows == Int.max_value())
   claim if fails { identical(self, old self) }
   claim identical(self, Preview { ..old self, rows: @rows, counts: @counts, tallies: @tallies })
   claim if succeeds { result == @field.outcome(row.at(@field.place), @kind) }

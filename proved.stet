@@ -190,11 +190,12 @@ pub spec fn is_outcome_of(outcome: Outcome, plan: Plan, value: Value?, kind: Kin
   }
 }
 
-// To SQL, a value is in its column however that's spelled. So a read has to find it or be refused.
-pub fn read_any_spelling(layout: Layout, row: Row, name: Str) -> Value? {
+// To SQL, a value is in its column whatever the name's case. So a read has to find it or be
+// refused.
+pub fn read_in_any_case(layout: Layout, row: Row, name: Str) -> Value? {
   claim if succeeds and layout.fields[name].place is :column(column) {
-    every spelled, value in row.columns {
-      if spelled.equals_no_case_ascii(column) { result == value } else { true }
+    every key, value in row.columns {
+      if key.equals_no_case_ascii(column) { result == value } else { true }
     }
   }
 
@@ -202,9 +203,9 @@ pub fn read_any_spelling(layout: Layout, row: Row, name: Str) -> Value? {
 }
 
 // Nor can a cleanup leave it behind.
-pub fn clear_any_spelling(layout: Layout, edit row: Row, cleanup: Cleanup) {
+pub fn clear_in_any_case(layout: Layout, edit row: Row, cleanup: Cleanup) {
   claim if succeeds and cleanup.place is :column(column) {
-    every spelled, _ in row.columns { not spelled.equals_no_case_ascii(column) }
+    every key, _ in row.columns { not key.equals_no_case_ascii(column) }
   }
 
   layout.clear(edit row, cleanup)

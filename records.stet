@@ -94,43 +94,6 @@ pub fn Layout.to_row(self, record: Record) -> Row fails Problem {
   row
 }
 
-// Refuses another tenant's row, which keeps other fields in the same columns. It also refuses one
-// that spells an offered column in another case, since that column would pass for NULL.
-fn check_row(row: Row, tenant: Str, offered: Map<Text, Column>) fails Problem {
-  proved require has_distinct_names(offered)
-  claim succeeds == (row.tenant == tenant and not row.misspells(offered))
-  claim (fails :wrong_tenant(_)) == (row.tenant != tenant)
-  claim if fails :wrong_case(name) { row.columns.has(name) and rows.is_misspelling(name, offered) }
-  claim never (fails :not_pending)
-
-  if row.tenant != tenant { fail Problem.wrong_tenant(row.tenant) }
-
-  // A row and a table can both be wide, so this doesn't compare each pair of names.
-  var others = Map<Text, Text>()
-  for name, _ in row.columns {
-    invariant every key, other in others {
-      row.columns.has(other) and not offered.has(other) and other.lower_ascii() == key
-    }
-
-    invariant every done, _ in row.columns {
-      _rest.has(done) or offered.has(done) or others.has(done.lower_ascii())
-    }
-
-    if not offered.has(name) { others[name.lower_ascii()] = name }
-  }
-
-  if others.is_empty() { return }
-  for name, _ in offered {
-    invariant every done, _ in offered { _rest.has(done) or not others.has(done.lower_ascii()) }
-
-    if others.get(name.lower_ascii()) is some(spelled) { fail Problem.wrong_case(spelled) }
-  }
-}
-
-pub spec fn Layout.can_take(self, row: Row) -> Bool {
-  row.tenant == @tenant and not row.misspells(@columns)
-}
-
 pub spec fn Layout.value_in(self, row: Row, name: Str) -> Value? {
   if @fields.get(name) is some(field) { row.at(field.place) } else { none }
 }

@@ -7,7 +7,7 @@ pub module
 
 must not panic
 
-part cleanups, columns, fields, improving, moves, naming, placement, previews, records
+part checking, cleanups, columns, fields, improving, moves, naming, placement, previews, records
 
 import json { Json }
 import ./places

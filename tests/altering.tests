@@ -89,7 +89,7 @@ test "a field whose column gains an index stays there, unsearchable, until it's 
   expect layout.improve("seats")?.to.place == :column("int_2")
 }
 
-test "a column's name has to be spelled as it was offered" {
+test "a column's name has to be exactly as it was offered" {
   var layout = layout_with_seats()
   name = each("text_9", "TEXT_1", "text_1 ", "")
   expect layout.alter_column(unindexed(name, :text(200))) fails :unknown_column(name)

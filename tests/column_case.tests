@@ -1,4 +1,4 @@
-// Rows whose columns aren't spelled as they were offered.
+// Rows that have a column's name in another case than it was offered in.
 import sparecolumns { Column, Counts, Layout, Row, Value }
 import ./helpers { plain, start, unindexed }
 import ./tables { floor_table }
@@ -49,7 +49,7 @@ test "a column in another case is refused even if it's free, or was offered late
   expect layout.get(row, "floor") fails :wrong_case("Late")
 }
 
-test "another tenant's row is refused as that, however its columns are spelled" {
+test "another tenant's row is refused as that, whatever its columns' case" {
   layout = upper_case_layout()
   row = Row { ..row_with(["t1"]), tenant: "globex" }
   var preview = layout.preview("floor", plain(:integer))
