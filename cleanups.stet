@@ -1,8 +1,9 @@
 // Removes fields, and holds their places until the old values are gone.
 part of sparecolumns
 
-// The job of emptying one place in all of a tenant's rows. `since` is the version that freed the
-// place, which tells this job from a later one for the same column.
+// The job of emptying one place in all of a layout's rows. `tenant` is that layout's name, for one
+// tenant in one table. `since` is the version that freed the place, which tells this job from a
+// later one for the same column.
 pub data Cleanup { tenant: Text, place: Place, since: Int }
 pub Cleanup is Json { is_saved = true }
 
@@ -98,7 +99,7 @@ pub fn Layout.clear(self, edit row: Row, cleanup: Cleanup) fails Problem {
   row.put(cleanup.place, none)
 }
 
-// Takes the caller's word that none of the tenant's rows has a value in the place, and frees it.
+// Takes the caller's word that none of the layout's rows has a value in the place, and frees it.
 pub fn Layout.confirm_cleared(edit self, cleanup: Cleanup) fails Problem {
   claim succeeds == ((old self).is_waiting_for(cleanup) and old @version < last_version)
   claim if succeeds { @is_free(cleanup.place) } else { identical(self, old self) }

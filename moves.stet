@@ -5,8 +5,9 @@
 // have been copied so far, and canceling loses nothing.
 part of sparecolumns
 
-// The job of copying one field in all of a tenant's rows. If `from` and `to` are the same, the
-// field is being shortened where it is, and its values only have to be checked.
+// The job of copying one field in all of a layout's rows. `tenant` is that layout's name, for one
+// tenant in one table. If `from` and `to` are the same, the field is being shortened where it is,
+// and its values only have to be checked.
 pub data Move { tenant: Text, field: Text, from: Place, to: Target }
 pub Move is Json { is_saved = true }
 
@@ -190,8 +191,8 @@ pub fn Layout.moves(self) -> List<Move> {
 }
 
 pub fn Layout.is_running(self, move: Move) -> Bool {
-  // The other claims rely on this function. Two tenants with the same history have moves that
-  // differ only in the tenant.
+  // The other claims rely on this function. Two layouts with the same history have moves that
+  // differ only in `tenant`.
   claim if result { move.tenant == @tenant }
   claim result == any name, field in @fields {
     field.target is some(to)
@@ -222,7 +223,7 @@ pub fn Layout.copy_value(self, edit row: Row, move: Move) fails Problem {
   @fields[move.field].carry(edit row, move.field, row.at(move.from))
 }
 
-// Takes the caller's word that all of the tenant's rows have been copied, and switches the field to
+// Takes the caller's word that all of the layout's rows have been copied, and switches the field to
 // its new place and definition. Adds the field of its misfits, if it set them aside. Returns the
 // cleanup of the old place, if it left one.
 pub fn Layout.finish_move(edit self, move: Move) -> List<Cleanup> fails Problem {

@@ -1,4 +1,4 @@
-// Tells what a change would do to a tenant's rows, before anything is changed.
+// Tells what a change would do to a layout's rows, before anything is changed.
 part of sparecolumns
 
 // The claims write out the number that README.md promises, so that a slip here can't change both.

@@ -1,5 +1,6 @@
-// The reasons for which a call is refused. A Text is the name of the field, column or tenant at
-// fault, and a Value is the one at fault in a plan.
+// The reasons for which a call is refused. A Text is the name of the field or column at fault, and
+// a Value is the one at fault in a plan. `wrong_tenant` has the name of the row's own layout. Where
+// a message says "another tenant", that may also be the same tenant in another table.
 import ./values { Value }
 
 pub type Problem =

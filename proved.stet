@@ -1,14 +1,16 @@
 // The rules that span many calls. This file is only here for its proofs, and users can't import it.
 //
-// A History follows one row through any series of calls, beside the record that its user would
-// expect to read. Each method makes the real call, and has to keep the claims below. No call looks
-// at more than one row, so what holds for this row holds for all of them.
+// It has four parts: History, for any series of calls; laws about a few calls together; what must
+// never be true of a layout; and round trips through JSON.
 import json
 import ./plans { trimmed }
 import ./sparecolumns {
   Cleanup, Column, Definition, Field, Kind, Layout, Move, Outcome, Place, Plan, Record, Row, Value,
 }
 
+// A History follows one row through any series of calls, beside the record that its user would
+// expect to read. Each method makes the real call, and has to keep the claims below. No call looks
+// at more than one row, so what holds for this row holds for all of them.
 pub type History {
   layout: Layout,
   row: Row,
@@ -137,6 +139,8 @@ pub fn History.confirm_cleared(edit self, cleanup: Cleanup) {
   if @cleared.has(cleanup) { @layout.confirm_cleared(cleanup) }
 }
 
+// These laws are each about a few calls together.
+
 // Previews a change on one row, and then makes it. Returns what the preview said, and whether the
 // row stopped the copy.
 pub fn preview_and_change(
@@ -232,7 +236,7 @@ pub proof fn placing_ignores_history(altered: Layout, offered: Layout, definitio
       and offered.best_place(definition) is some(:overflow(_)))
 }
 
-// The rest say what must never be true of a layout, without using the rules that place its fields.
+// These say what must never be true of a layout, without using the rules that place its fields.
 
 pub proof fn no_place_is_shared(layout: Layout, a: Text, b: Text, place: Place) {
   require a != b, layout.fields.has(a), layout.fields.has(b)

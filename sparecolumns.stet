@@ -40,6 +40,7 @@ type Holder = field(Text) | cleanup(Int)
 pub const last_version = (1 << 53) - 1
 
 pub type Layout {
+  // The layout's name, which stands for one tenant in one table. Its jobs and rows carry it too.
   pub readonly tenant: Text,
   // Goes up with each change.
   pub readonly version: Int,
