@@ -12,7 +12,6 @@ pub Cleanup is Json { is_saved = true }
 pub fn Layout.remove(edit self, name: Str) -> List<Cleanup> fails Problem {
   claim succeeds == ((old @fields).has(name) and old @version < last_version)
   claim if fails { identical(self, old self) }
-  claim if succeeds { not @fields.has(name) }
   claim if succeeds {
     @fields.keys() == (old @fields).keys().filter(other => other != name)
   }
@@ -68,7 +67,7 @@ pub fn Layout.cleanups(self) -> List<Cleanup> {
 }
 
 pub fn Layout.is_waiting_for(self, cleanup: Cleanup) -> Bool {
-  // The other claims rely on this function.
+  // The other claims rely on this function. The first claim also ties it to `is_free`.
   claim if result { cleanup.tenant == @tenant and not @is_free(cleanup.place) }
   claim if result {
     every _, field in @fields { not field.occupies(cleanup.place) }

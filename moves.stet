@@ -193,7 +193,6 @@ pub fn Layout.moves(self) -> List<Move> {
 pub fn Layout.is_running(self, move: Move) -> Bool {
   // The other claims rely on this function. Two layouts with the same history have moves that
   // differ only in `tenant`.
-  claim if result { move.tenant == @tenant }
   claim result == any name, field in @fields {
     field.target is some(to)
       and move == Move { tenant: @tenant, field: name, from: field.place, to }

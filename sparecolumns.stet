@@ -212,10 +212,6 @@ pub fn Layout.new(tenant: Str, columns: [Column]) -> Layout fails Problem {
     }
   }
 
-  claim if succeeds {
-    every _, column in result.columns { columns.has(column) }
-  }
-
   claim if succeeds { result.columns.values() == columns }
 
   var layout = Layout { tenant, version: 0, columns: Map(), fields: Map(), holders: Map() }
@@ -223,7 +219,6 @@ pub fn Layout.new(tenant: Str, columns: [Column]) -> Layout fails Problem {
     invariant layout.version == at
     invariant layout.columns.values() == columns[..at]
     invariant every i in 0..at { layout.columns.get(columns[i].name) == columns[i] }
-    invariant every _, added in layout.columns { columns[..at].has(added) }
     invariant columns[..at].all_distinct(added => added.name.lower_ascii())
 
     layout.add_column(column)
