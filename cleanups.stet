@@ -34,9 +34,19 @@ pub fn Layout.remove(edit self, name: Str) -> List<Cleanup> fails Problem {
   place = @field(name).place
   @advance_version()
   var cleanups = @abandon_move(name)
-  @fields.retain((other, _) => other != name)
+  remove_key(edit @fields, name)
   cleanups.insert(0, release(edit @holders, @tenant, place, @version))
   cleanups
+}
+
+// Keeps the other fields in their order.
+fn remove_key(edit fields: Map<Text, Field>, name: Str) {
+  claim fields.keys() == (old fields).keys().filter(other => other != name)
+  claim every other: Text {
+    fields.get(other) == if other == name { none } else { (old fields).get(other) }
+  }
+
+  fields.retain((other, _) => other != name)
 }
 
 // Holds a place that a field has stopped using. This isn't a method, because the layout's claims
