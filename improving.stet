@@ -88,8 +88,6 @@ pub fn Layout.improve_all(edit self) -> List<Move> {
       @is_running(move) == (before.is_running(move) or started == move)
     }
 
-    prove if started is some(move) { move.to.since > before.version }
-
     if started is some(move) { moves.push(move) }
   }
 
