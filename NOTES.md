@@ -26,14 +26,22 @@
 - Without replacements, a change between kinds that share no value starts its move, and every value is a misfit.
 
 ### Changes and moves
+- Without a plan, a field stays where it is if its kind is the same or only its length differs, and its place suits the new definition. It then needs a move, in place, only if it's shortened. Any other field goes where a new one would.
+- `change` and `preview` are refused only if:
+  - the field is missing or moving
+  - it's to be searchable, can't stay where it is, and no free indexed column fits it
+  - the plan lists an old value twice, or one that doesn't fit the old kind or that it would trim
+  - one of the plan's new values doesn't fit the new kind
+  - the plan sets misfits aside under a name that's taken
+  - the layout has run out of versions.
 - A plan that asks for nothing is the same as none, but one that only trims counts, even if the field isn't a text.
 - A change that's sent again after its move has finished applies its plan again.
 - While a field is moving, it can be removed, but not changed or renamed. A write has to fit its old kind. If misfits stop, `to_row` refuses a record whose value for it is one, even if that value hasn't changed.
-- A set-aside field's place is chosen when the move starts, after the retyped field's. Until the move finishes, its name is taken (`duplicate_field`), and any other call treats it as unknown. If the move is canceled or its field removed, the name is free and the place waits for a cleanup.
+- A set-aside field's place is chosen as a new field's would be, when the move starts and after the retyped field's. Until the move finishes, its name is taken (`duplicate_field`), and any other call treats it as unknown. If the move is canceled or its field removed, the name is free and the place waits for a cleanup.
 - A preview counts a value that stays the same as converted. It refuses any row after its 2^63 - 1st.
 
 ### Places
-- A field that's moving out of a column, or being shortened in it, needs that column to suit its old definition until the move is finished. A column that's waiting for a cleanup can be altered in any way.
-- A field that's no longer searchable keeps its indexed column until it's improved.
+- An altered column has to suit every use that it has: a field that's in it, even one that's moving out or being shortened there, a field that's moving to it, and misfits that are being set aside in it. One that's waiting for a cleanup can be altered in any way. An altered column keeps its position, and a name that isn't exactly an offered one is refused as `unknown_column`.
+- A better place is a column in place of overflow, or a narrower column. For a field that isn't searchable, any place is better than an indexed column, even overflow, but the field stays there until it's improved. `improve_all` serves fields in overflow first, and returns the moves that it started.
 - Overflow keys are never reused. They get cleanups too, so that deleted values don't stay in the rows.
 - A layout's version is 0 to 2^53 - 1. At the last one, rows can still be read and written, and altering a column to what it already is still succeeds. A change that sets misfits aside takes two versions, so it's refused at the last but one too.

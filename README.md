@@ -1,21 +1,26 @@
 # sparecolumns
-A Stet package that assigns each tenant's custom fields to a table's typed spare columns, and keeps the rest in an overflow map. It translates records to rows and back, plans a move when a field changes type or deserves a better column, and holds a freed column until you confirm that it's been cleared. It never touches your database: you store one `Layout` for each tenant in each table, and run the jobs that it gives you.
+This Stet package is for an application whose customers (its *tenants*) define their own fields, while its table has only a fixed set of spare columns. It decides which column each field gets, translates between a tenant's records and the table's rows, and keeps values safe while fields are retyped or deleted. It never touches your database.
 
-Add it with `stet add DIR local/sparecolumns`, where DIR is this folder. `stet run demo/main.stet` shows a longer example than this one.
+## A first program
+In your project, run `stet add DIR local/sparecolumns`, where DIR is this folder. Then put this in src/main.stet, and run `stet run src/main.stet`.
 
 ```stet
 import local/sparecolumns { Column, Definition, Layout }
 
 fn main() {
+  // Offer the table's spare columns, and add a field.
   var layout = Layout.new("acme/orders", [
     Column { name: "text_1", kind: :text(40) },
     Column { name: "int_1", kind: :integer, is_indexed: true },
   ])
-
   _ = layout.add("floor", Definition { kind: :text(10) })
-  var rows = [layout.to_row(Map.of_pairs([("floor", :text("12"))]))]
 
-  // On a database, commit the layout after `change` and after `finish_move`, before their jobs run.
+  // Store a record, and read it back. This list stands in for the table.
+  var rows = [layout.to_row(Map.of_pairs([("floor", :text("12"))]))]
+  Console.print("{layout.field("floor").place}: {layout.to_record(rows[0])["floor"]}")
+
+  // Make the field a searchable integer, which needs another column. On a database, commit the
+  // layout after `change` and after `finish_move`, before their jobs run.
   if layout.change("floor", Definition { kind: :integer, is_searchable: true }) is some(move) {
     for edit row in rows { layout.copy_value(edit row, move) }
     for cleanup in layout.finish_move(move) {
@@ -27,9 +32,15 @@ fn main() {
   Console.print("{layout.field("floor").place}: {layout.to_record(rows[0])["floor"]}")
 }
 ```
-It prints `int_1: 12`.
+It prints `text_1: 12` and then `int_1: 12`. In this folder, `stet run demo/main.stet` runs a longer example.
 
-## Calls
+## How it works
+A *layout* (`Layout`) says where one tenant's fields are in one table. A *record* has values by field name, and a `Row` has them by column. A field's kind is `text(n)`, `long_text`, `integer`, `decimal` (64 bits, with six places), `boolean` or `date`.
+
+A new field gets the narrowest free column of its kind that's long enough, and the first listed of equal ones. A searchable field gets an indexed column or is refused. Any other gets an unindexed one, or else a key in *overflow*, which is a map that you store with each row.
+
+Some calls return a *job*, which is work that you do on every row and then confirm. A *move* copies a field to a new place. Meanwhile the field is read from its old place in its old kind, and written to both. A *cleanup* empties a place that a field has left, and no other field gets that place until you confirm it.
+
 | To | Call |
 |-|-|
 | Describe the table | `Layout.new(tenant, columns)`, `add_column`, `alter_column` |
@@ -42,125 +53,106 @@ It prints `int_1: 12`.
 | Run a cleanup | `clear` on every row, or your own `UPDATE`, and then `confirm_cleared` |
 | Resume after a restart | `moves()`, `cleanups()` |
 
-The kinds are `text(n)`, `long_text`, `integer`, `decimal` (64 bits, with six places), `boolean` and `date`. A field gets the narrowest free column of its kind that's long enough. A searchable field gets an indexed column or is refused, and other fields get an unindexed one or overflow. A refusal is a `Problem`.
+A call that's refused fails with a `Problem`. You can save layouts, jobs, rows and overflow maps with `json.encode`.
 
-Offer each column under the name that your database returns for it. Postgres returns an unquoted `T1` as `t1`, and a row that has a column whose name differs from an offered one's only in ASCII case is refused as `wrong_case("t1")`. A row's other columns, such as its id, are ignored and kept. Each call checks the whole row, so `to_record` is quicker than a `get` for each field. If the row has other columns, that check also goes over the offered ones once.
+Each call checks the whole row, so `to_record` is quicker than a `get` for each field. A row's other columns, such as its id, are ignored and kept, but cost that check one pass over the offered names.
 
-A moving field is read from its old place in its old kind, and written to both places. `finish_move` switches its place and its definition together. Layouts, jobs, rows and overflow maps can all be written with `json.encode`.
-
-## Altering a column
-The cheapest way to make a field searchable or longer is to index or widen the column that it's in. Alter the table yourself, and tell the layout:
-
-```stet
-layout.alter_column(Column { name: "text_1", kind: :text(200), is_indexed: true })
-_ = layout.change("floor", Definition { kind: :text(200), is_searchable: true })  // No move.
-```
-
-`alter_column` takes the column's whole description, so leaving out `is_indexed` says that it has no index. The name has to be spelled just as it was offered, or it's refused as `unknown_column`. The column keeps its position, every field keeps its place and its definition, and no job starts or ends. A field that isn't searchable stays in a column that gains an index until it's improved. If the column is already as described, nothing changes, not even the version.
-
-It's refused as `column_needed_by(field)` if the column would be too short, of the wrong kind or without a needed index for a field that's in it, moving to it or setting misfits aside in it. Change or remove that field, or end its move, first.
+The cheapest way to make a field searchable or longer is to index or widen its column, call `alter_column`, and then `change` the field. `alter_column` takes the column's exact name and its whole description, so leaving out `is_indexed` says that it has no index. It's refused as `column_needed_by(field)` if the column would no longer suit a field that uses it. Change or remove that field, or end its move, first.
 
 ## Untidy values
 `change` and `preview` take an optional `Plan`, which says what becomes of each value:
 1. If it `trims`, a text loses the spaces, tabs, carriage returns and line feeds at both ends.
-2. An exact match in `replacements` is replaced once, with a new value or with none. This is also the way between kinds that share no value, such as integer and boolean.
+2. An exact match in `replacements` is replaced once, with a new value or with none. This is the way between kinds that share no value, such as integer and boolean.
 3. Any other value is converted, and never rounded or cut short. A text becomes a date only for the years 0001 to 9999.
-4. One that can't be is a misfit. Misfits `:stop` the copy or the write, which is the default, or you can `:drop` them or `:set_aside(name)`.
+4. One that can't be is a *misfit*. By default misfits `:stop` the copy or the write, but you can `:drop` them or `:set_aside(name)`.
 
 ```stet
-plan = Plan {
-  trims: true,
-  replacements: [
-    Replacement { from: :text("n/a"), to: none },
-    Replacement { from: :text("ground"), to: :integer(0) },
-  ],
-  misfits: :set_aside("floor_old"),
+import local/sparecolumns { Definition, Layout, Plan, Replacement }
+
+fn main() {
+  var layout = Layout.new("acme/orders", [])
+  _ = layout.add("floor", Definition { kind: :text(10) })
+  rows = [" 7", "ground", "tbd"].map(text => layout.to_row(Map.of_pairs([("floor", :text(text))])))
+
+  plan = Plan {
+    trims: true,
+    replacements: [Replacement { from: :text("ground"), to: :integer(0) }],
+    misfits: :set_aside("floor_old"),
+  }
+
+  var preview = layout.preview("floor", Definition { kind: :integer }, plan)
+  for row in rows { _ = preview.add(row) }
+  for misfit in preview.misfits() { Console.print("{misfit.value}: {misfit.count}") }
 }
-
-var preview = layout.preview("floor", Definition { kind: :integer }, plan)
-for row in rows { _ = preview.add(row) }
-Console.print("{preview.counts.misfits} rows won't fit")
-for misfit in preview.misfits() { Console.print("{misfit.value}: {misfit.count}") }
-
-move = layout.change("floor", Definition { kind: :integer }, plan)
 ```
+It prints `tbd: 1`. A preview changes nothing and keeps no rows, but its `add` returns each row's `Outcome`. `misfits()` lists the first 1,000 distinct ones, as trimming leaves them, with their full counts and the commonest first.
 
-A change with a plan always moves the field to where a new one would go, so its old values stay as they are until the move is finished. Writes follow the plan meanwhile, and it's saved with the layout. Misfits that were set aside appear, untrimmed, when the move is finished, in a new last field that's of the old kind and isn't searchable. Until then they're in `move.to.aside`'s place.
-
-A preview changes nothing and keeps no rows. `add` returns the row's `Outcome`, so you can note the rows to correct. `misfits()` has the first 1,000 distinct ones that it met, as trimming leaves them, with their full counts: commonest first, and first met among equals.
+A change with a plan always moves the field, so a searchable one needs a second indexed column. The plan is saved with the layout, and writes follow it until the move ends. Misfits that are set aside wait in `move.to.aside`'s place. When the move is finished they appear, untrimmed, in a new last field that's of the old kind and isn't searchable.
 
 ## Your part
-The package can't see your rows, so its guarantees depend on these:
-- **Give each layout a name that no other layout has,** such as "acme/orders". A layout serves one tenant in one table, and its name is all that tells its jobs and rows from another's. The name is the `tenant` of the `Layout`, of its jobs and of each `Row`, so take a row's from where that row is stored, and run a job only on its own layout's rows. If two saved layouts share a name, stop all that uses them, discard their queued jobs and cached copies, change `"tenant"` in each layout's JSON and in any saved rows, and resume from `moves()` and `cleanups()`.
-- **Start with empty columns.** `Layout.new` and `add_column` take your word that none of the tenant's rows has anything in those columns, even a default, and `Layout.new` that none has anything in overflow. A new field would show whatever is there.
-- **Never let a layout promise more than the table has.** Widen or index a column before you call `alter_column`. To narrow one or drop its index, first have every tenant's layout accept that, since any of them may refuse. To change its kind, do the same, and hold off changes to fields until the table has caught up. Altering the table has to keep each live value and each NULL as it is.
-- **Build each new row with `to_row`, and write values with `set`.** To duplicate a row, use `to_row(to_record(row))`. A raw copy, such as `INSERT … SELECT` or a row from a backup, can get past a job, and then show a deleted field's value in a new field, or lose a moving one's.
-- **Read the layout and the rows from one snapshot, or lock the layout before you read any row.** One transaction alone isn't enough. At read committed, which is Postgres's default, each statement sees what was committed before it, so a row and a layout can come from different moments, and a new field can show a deleted one's value. Keep the layout in the same database as the rows, and do one of these for every read, even a search or a preview. A cached layout will do if you select its `version` in the same way, and that hasn't changed.
-  - For one snapshot, start with `BEGIN ISOLATION LEVEL REPEATABLE READ` (or `SERIALIZABLE`), and select the layout and the rows in either order.
-  - To lock, select the layout `FOR SHARE` in a statement of its own, and only then select the rows, in the same transaction. A lock that's taken after a row was read, or by the same statement, is too late.
-- **Always lock the layout first in a transaction that writes rows,** at any isolation, so that it can't change until you commit. That includes a job, and an `UPDATE` of your own should check `is_waiting_for(cleanup)` there first.
-- **Commit a changed layout before you start any transaction that uses it, or runs its moves or cleanups.** That includes the cleanups from `finish_move`, `cancel_move` and `remove`, and the query that lists a job's rows. Saving it earlier in the same transaction isn't enough: the change waits for writers, and a snapshot from before that wait misses their rows. Save it only over the version that you loaded.
-- **Lock a row from when you read it until you write it back.** A column that a `Row` lacks is NULL, so select every spare column and the overflow map, and store those NULLs too.
-- **Confirm a job only when it has covered all of the tenant's rows,** including archived ones that could come back.
+The package can't see your database, so its guarantees depend on every caller doing these things.
+
+**When you set up or alter a table:**
+- **Give each layout a name that no other has,** such as "acme/orders". That name is the `tenant` of the layout, of its jobs and of each `Row`, and is all that tells them from another's. So take a row's from where that row is stored, and run a job only on its own layout's rows.
+- **Offer each column under the name that your database returns.** Postgres returns an unquoted `T1` as `t1`. A row with a column whose name differs from an offered one's only in ASCII case is refused, as `wrong_case("t1")`.
+- **Start with empty columns.** None of the tenant's rows may have anything, even a default, in a column that you give to `Layout.new` or `add_column`, or in a new layout's overflow. A new field would show it.
+- **Never let a layout promise more than the table has.** Widen or index a column before you call `alter_column`. To narrow one or drop its index, first have every tenant's layout accept that. To change its kind, do the same, and hold off changes to fields until the table has caught up. Altering the table has to keep each live value and each NULL as it is.
+- **Keep the layout in the same database as the rows, and store JSON as text.** A store that sorts an object's keys, as `jsonb` does, reorders a layout's fields and columns. A reader that uses floats, as JavaScript's does, rounds a row's numbers of over 15 digits.
+
+**When you read, even to search or preview:**
+- **Use one snapshot, or lock the layout before you read any row.** One transaction isn't enough at read committed, Postgres's default, where a new field could show a deleted one's value. A cached layout will do if you select its `version` in one of these ways, and that hasn't changed.
+  - For a snapshot, start with `BEGIN ISOLATION LEVEL REPEATABLE READ` (or `SERIALIZABLE`), and select the layout and the rows in either order.
+  - To lock, select the layout `FOR SHARE` in a statement of its own, and only then select the rows, in the same transaction.
+- **Select every spare column and the overflow map,** since a column that a `Row` lacks counts as NULL.
 - **Start a preview again if the layout changes.** It goes on reading the place that the field had.
+
+**When you write or run a job:**
+- **Always lock the layout first,** at any isolation, so that it can't change until you commit. An `UPDATE` of your own should then check `is_waiting_for(cleanup)`.
+- **Lock a row from when you read it until you write it back,** and store NULL in the columns that the `Row` lacks.
+- **Build each new row with `to_row`, and write values with `set`.** To duplicate a row, use `to_row(to_record(row))`. A raw copy, such as `INSERT … SELECT` or a row from a backup, can get past a job, and then show a deleted field's value or lose a moving one's.
+- **Commit a changed layout before you start any transaction that uses it or runs its jobs.** That includes the cleanups from `finish_move`, `cancel_move` and `remove`, and the query that lists a job's rows. Saving it earlier in the same transaction can miss the rows of a writer that it waited for. Save it only over the version that you loaded.
+- **Confirm a job only when it has covered all of the layout's rows,** including archived ones that could come back. A move that's finished too soon loses the values that weren't copied.
+- **Expect the database to refuse some values that the package accepts,** such as a date in the year 0 that you write or put in a plan, a text with a NUL, or a text that's too long for its index. A preview can't foresee that, and such a value isn't a misfit. Its row hasn't been copied, so correct it or cancel the move.
+
+## Upgrading, renaming and restoring
+You need these only once, if at all.
 - **Upgrade everything that reads a layout before you use a plan.** A release from before plans ignores one, and loses it if it saves the layout. It refuses a layout that's setting misfits aside.
 - **Copy every row again if you upgrade during a move to a date.** Earlier releases turned a text in the year 0000 into a date.
-- **Expect the database to refuse some values that the package accepts,** such as a date in the year 0 that you write or put in a plan, a text with a NUL, or a text that's too long for its index. A preview can't foresee that, and a plan doesn't treat such a value as a misfit. The row then hasn't been copied, so correct its value or cancel the move.
-- **Store the JSON as text.** A store that sorts an object's keys, as `jsonb` does, changes the order of a layout's fields and columns. A reader that uses floats, as JavaScript's does, rounds a row's numbers of over 15 digits.
+- **If two saved layouts share a name, rename them.** Stop all that uses them, and discard their queued jobs and cached copies. Change `"tenant"` in each layout's JSON and in any saved rows, and then resume from `moves()` and `cleanups()`.
+- **Discard queued jobs if you restore a layout from a backup,** or make a new one under the same name, since an old job could pass for a new one.
 
 ## What's proved
-For any series of calls in which you do your part (proved.stet):
-- Two live fields never share a column or an overflow key. That counts the places that they're moving to or setting misfits aside in, and columns whose names differ only in ASCII case.
-- A new field starts empty, whatever was deleted or moved before it. A set-aside field starts with just its misfits, exactly as they were last written.
-- A row reads as it was last written: during a move or a cleanup, after a move is canceled, and after a column is altered.
-- Once a move is finished, the row reads as what the plan made of its value, in the new kind. So does a row that `to_row` built during the move, even if the job never visited it. A value is gone only if the plan replaces it with none, drops it or sets it aside.
+These hold for any series of calls in which you do your part:
+- Two live fields never share a column or an overflow key, even while they're moving or setting misfits aside, and even if columns' names are compared without case.
+- A new field starts empty, and a set-aside field starts with just its misfits.
+- A row reads as it was last written: during a job, after a move is canceled, and after a column is altered.
+- Once a move is finished, the row reads as what the plan made of its value, even if `to_row` built it during the move. A value is gone only if the plan replaces it with none, drops it or sets it aside.
 - A searchable field is always in an indexed column, and every field's column can hold its values.
 - What a preview says of a row is what the move does to it, and both follow the four steps under "Untidy values".
 - Layouts, jobs and rows read back from JSON as they were written.
 
-For each call:
-- **Placing.** A new field gets the narrowest free column that fits it, and the first listed of equal ones. That column is indexed if the field is searchable, and unindexed if not. The field goes to overflow, or is refused for want of a column, only if there is none.
-- **Altering.** `alter_column` is refused only if there's no column of just that name, or if the column could no longer keep a field that uses it. It changes only that column's description and the version, and repeating it changes nothing. A new field is then placed as if the column had been offered that way.
-- **Changing.** Without a plan, a field stays where it is if its kind is the same or only its length differs, and its place allows that. It then needs a move only if it's shortened. Any other field goes where a new one would. Misfits are set aside in the narrowest unindexed column that's left for them, or else in overflow.
-- **Refusing a change.** `change` and `preview` are refused only if:
-  - the field is missing or moving
-  - it's to be searchable, can't stay where it is, and no free indexed column fits it. With a plan it can never stay, so it needs a second indexed column even if it's in one
-  - the plan lists an old value twice, or one that could never match: it doesn't fit the old kind, or the plan would trim it
-  - one of the plan's new values doesn't fit the new kind
-  - the plan sets misfits aside under a name that's taken.
-- **Writing.** If a move drops misfits or sets them aside, any value of the old kind can be saved.
-- **Previewing.** Each row adds one to the right count. `misfits()` lists the first 1,000 distinct misfits once each, with their full counts, commonest first.
-- **Improving.** `improve` starts a move just when a field that isn't moving has a better place to go to: a column instead of overflow, or a narrower column. For a field that isn't searchable, any place is better than an indexed column, even overflow. `improve_all` does the same until no other field has a better place free, and returns the moves that it started.
-- **Converting.** Among texts, integers, booleans and dates, a value becomes the one of the new kind that's written in exactly the same way, and is a misfit only if there is none, or if it's a text in the year 0000. No conversion makes a date in that year. Decimals are only tested.
-- **Jobs.** A job is refused for good once it has ended, and so is one from a layout with another name. No other is refused as `not_pending`. `moves()` and `cleanups()` list just the pending jobs, once each.
-- **Rows.** A write or a job changes only its own places in a row. A write to a moving field also does the move's work for that row.
-- **Spelling.** `get`, `set`, `to_record`, `copy_value`, `clear` and a preview's `add` refuse a row that spells an offered column in another ASCII case. They refuse no row because of a column that matches none. So a read never overlooks a value for its column's case, and a cleanup never leaves one.
-- **Freeing.** A freed place waits until its own cleanup is confirmed. Every column is free, is used by a field or has a cleanup listed.
-- **Order.** `layout.fields` stays in the order that fields were added. A renamed one keeps its position, and a set-aside one comes last.
+These hold for each call:
 - A refused call changes nothing, and no call panics.
+- A new field is placed as "How it works" says, even in a column that was altered. Misfits are set aside in the narrowest unindexed column that's left for them, or else in overflow.
+- A change is refused, made at once or given a move just as NOTES.md says. `improve` and `improve_all` move a field only to a better place, and pass over no field that has one free and isn't moving.
+- `alter_column` is refused only for an unknown name or a field that needs the column. It changes only that column and the version, and repeating it changes nothing.
+- Among texts, integers, booleans and dates, a value converts to the one that's spelled just as it is. It's a misfit only if there is none, or if that would be a date in the year 0.
+- If a move drops misfits or sets them aside, any value of the old kind can be saved.
+- A preview's counts are right, and `misfits()` lists each misfit once, as described above.
+- A job is refused for good once it has ended, and so is another layout's. No other is refused as `not_pending`, and `moves()` and `cleanups()` list just the pending ones, once each.
+- A write or a job changes only its own places in a row. A row is refused if it has an offered column in another case, and never for a column that matches none.
+- Every column is free, is used by a field, or waits for its own cleanup.
+- Fields stay in the order that they were added, even when one is renamed.
 
-**Where the proofs stop.**
-- They cover the `Row` and the `Layout` that you pass in, and not your database. So they take your word that a column is as you described it and was empty, that a row is this layout's, was read together with it and isn't a raw copy, and that a job you confirm has covered every row.
-- They follow one layout forward. If you restore a layout from a backup, or make a new one for the same tenant, an old job can pass for a new one, so discard the jobs that you've queued.
-- A layout that has run out of versions, as only a damaged one can, refuses every change, and `improve_all` starts no move.
-- Those that go through `improve_all` or `misfits()` assume that std's sorts work as their authors say.
+The proofs cover the `Row` and the `Layout` that you pass in, and take your word for the rest of "Your part". They follow one layout forward, and not back to a backup. A layout that has run out of versions, as only a damaged one can, refuses every change, and `improve_all` starts no move. The proofs about `improve_all` and `misfits()` assume that std's sorts work.
 
-**Checked at run time.** A layout that's read from JSON is refused if it has:
-- a place that's shared or doesn't suit its field, or a set-aside name that's shared
-- two columns that differ only in case
-- a place or a name that's held for no reason, or a cleanup of a column that isn't a spare one
-- a plan that would write over the old values, or write one that doesn't fit
-- a version out of range.
+**A saved layout is checked when it's read,** and the proofs hold for any that passes. It's refused if a place or a name is shared or held for no reason, a place doesn't suit its field, or two columns differ only in case. It's also refused for a cleanup of a column that isn't spare, a plan that would write over old values or write one that doesn't fit, or a version out of range. Damage that leaves it consistent, such as a deleted cleanup or replacement, can't be seen.
 
-The proofs above hold for any layout that passes. Damage that leaves a consistent layout, such as a pending cleanup or a replacement that was deleted, can't be seen.
+## What's only tested
+- It's only tested which values convert to or from a decimal, and that they keep their meaning. So for such a change, it isn't proved that no good value is dropped as a misfit.
+- The snapshots, locks, commits and names under "Your part" are tested against a small stand-in for Postgres, and no real one.
+- Tests alone check the exact form of the JSON, and so that what an earlier release saved still loads.
+- They also check which `Problem` most refusals give, which field `improve_all` serves first and with which place, and that equally common misfits are listed in the order that they were met.
+- A script checks that translating a record takes time in proportion to its size.
 
-**Only tested:**
-- which values convert to or from a decimal, and that they keep their meaning. So for such a change, it's only tested that a plan drops no good value as a misfit
-- which field `improve_all` serves first, and which of its better places each gets
-- the order of misfits that are equally common
-- which `Problem` most refusals give
-- that the snapshots, locks, commits and names under "Your part" are enough. The tests use a small stand-in for Postgres, and no real one
-- that translating a record takes time in proportion to its size
-- the exact form of the JSON, and so that what an earlier release saved still loads.
-
-The tests also run long random histories beside a model that has no columns.
+The tests also run long random histories beside a model that has no columns. To check it all, run `stet prove --thorough`, and then `stet test --thorough --scripts`.
